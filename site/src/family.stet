@@ -1,0 +1,72 @@
+// The family's records: every robot's shape, and who made each of its parts.
+import ./parts { Causes, Kind, PerPart, Shape, Wear }
+
+// Where a part came from. A robot is known by its generation, and `wear` is how worn it was then.
+pub type Origin = factory | built(by: Size, wear: Wear)
+
+pub data Robot { shape: Shape, origins: PerPart<Origin> }
+
+// The founder is generation 0. Robots are only ever added, so the records never change.
+pub type Family { pub readonly robots: List<Robot> }
+  claim @robots.size >= 1
+  claim every kind: Kind { @robots[0].origins.at(kind) == :factory }
+  // Every later part is a perfect spare, or is just what an earlier robot's faults made it.
+  claim every generation in 1..@robots.size {
+    every kind: Kind { is_explained(@robots, generation, kind) }
+  }
+
+spec fn is_explained(robots: [Robot], generation: Size, kind: Kind) -> Bool {
+  error = robots[generation].shape.at(kind)
+  match robots[generation].origins.at(kind) {
+    :factory => error == 0
+    :built(by, wear) => by < generation and error == parts.error_by(robots[by].shape, wear, kind)
+  }
+}
+
+pub fn Family.new(founder: Shape) -> Family {
+  Family { robots: [Robot { shape: founder, origins: parts.per_part(_ => Origin.factory) }] }
+}
+
+// The generation of the youngest robot.
+pub fn Family.youngest(self) -> Size { @robots.size - 1 }
+
+pub fn Family.knows(self, origin: Origin) -> Bool {
+  match origin {
+    :factory => true
+    :built(by, _) => by < @robots.size
+  }
+}
+
+// What went into a part from this origin. A factory's part has no builder, and so no causes.
+pub fn Family.causes(self, origin: Origin, kind: Kind) -> Causes? {
+  require @knows(origin)
+
+  :built(by, wear) = origin else return none
+  parts.causes(@robots[by].shape, wear, kind)
+}
+
+pub fn Family.error_from(self, origin: Origin, kind: Kind) -> parts.Error {
+  require @knows(origin)
+
+  :built(by, wear) = origin else return 0
+  parts.error_by(@robots[by].shape, wear, kind)
+}
+
+// The robot that these origins would make.
+pub fn Family.child(self, origins: PerPart<Origin>) -> Robot {
+  require Kind.all.all(kind => @knows(origins.at(kind)))
+
+  Robot { shape: parts.per_part(kind => @error_from(origins.at(kind), kind)), origins }
+}
+
+pub fn Family.add_child(edit self, origins: PerPart<Origin>) {
+  require Kind.all.all(kind => @knows(origins.at(kind)))
+  claim @robots == old @robots + [(old self).child(origins)]
+
+  @robots.push(@child(origins))
+}
+
+// The parts of a robot in which its makers' errors cancelled.
+pub fn Family.happy_accidents(self, robot: Robot) -> List<Kind> {
+  Kind.all.filter(kind => @causes(robot.origins.at(kind), kind)?.cancel() else false)
+}
