@@ -54,13 +54,11 @@ pub fn Family.error_from(self, origin: Origin, kind: Kind) -> parts.Error {
 
 // The robot that these origins would make.
 pub fn Family.child(self, origins: PerPart<Origin>) -> Robot {
-  require Kind.all.all(kind => @knows(origins.at(kind)))
-
   Robot { shape: parts.per_part(kind => @error_from(origins.at(kind), kind)), origins }
 }
 
 pub fn Family.add_child(edit self, origins: PerPart<Origin>) {
-  require Kind.all.all(kind => @knows(origins.at(kind)))
+  proved require every kind: Kind { @knows(origins.at(kind)) }
   claim @robots == old @robots + [(old self).child(origins)]
 
   @robots.push(@child(origins))
