@@ -1,0 +1,167 @@
+// A whole game. In each generation a child is built in the workshop, and then works in the garden.
+import json { Json }
+import ./family { Robot }
+import ./garden { Chore, Level, Seed, last_generation }
+import ./parts { Wear, max_wear }
+import ./reach { Reach }
+import ./workshop { Plan, Workshop }
+
+pub const max_blooms = 6
+
+// A chore wears the child by one, but it's harder on an elder who steps in.
+pub const helping_wear = 3
+
+pub type Phase = workshop | garden | wilted | flourished
+
+pub type Move = build(Plan) | help(level: Level, elder: Size) | finish
+pub Move is Json
+
+pub type Refusal = wrong_time | bad_plan | already_done | unavailable | worn_out | out_of_reach
+
+// A chore that was done, and who did it.
+pub data Deed { generation: Size, level: Level, worker: Size }
+
+pub type Game {
+  pub readonly seed: Seed,
+  pub readonly shop: Workshop,
+  pub readonly deeds: List<Deed> = [],
+  pub readonly blooms: Int = max_blooms,
+  pub readonly phase: Phase = :workshop,
+  // Whoever is resting for the whole of this generation.
+  pub readonly resting: Size? = none,
+}
+  // Every chore that was ever done was within reach of the limbs of the robot that did it.
+  claim every deed in @deeds { is_honest(@seed, @shop.family.robots, deed) }
+  claim 0 <= @blooms <= max_blooms and (@blooms == 0) == (@phase == :wilted)
+  claim @shop.family.youngest() <= last_generation
+  claim if @phase == :workshop { @shop.family.youngest() < last_generation }
+  claim if @phase == :flourished { @shop.family.youngest() == last_generation }
+  // The youngest robot has done nothing but its own three chores.
+  claim @shop.wear[@shop.family.youngest()] <= 3
+
+spec fn is_honest(seed: Seed, robots: [Robot], deed: Deed) -> Bool {
+  work = garden.chore(seed, deed.generation, deed.level).work
+  deed.worker <= deed.generation < robots.size and reach.can_touch(robots[deed.worker].shape, work)
+}
+
+pub fn Game.new(seed: Seed) -> Game { Game { seed, shop: Workshop(garden.founder(seed)) } }
+
+pub fn Game.robot(self, generation: Size) -> Robot { @shop.family.robots[generation] }
+
+pub fn Game.youngest(self) -> Size { @shop.family.youngest() }
+
+// The generation that's being built, or is in the garden.
+pub fn Game.generation(self) -> Size {
+  if @phase == :workshop { @youngest() + 1 } else { @youngest() }
+}
+
+pub fn Game.is_over(self) -> Bool { @phase is :wilted | :flourished }
+
+// The current generation's ancestors that haven't retired, oldest first.
+pub fn Game.bench(self) -> List<Size> {
+  oldest = workshop.oldest_on_bench(@generation())
+  List.filled_by(@generation() - oldest, at => Size(oldest + at))
+}
+
+pub fn Game.chore(self, level: Level) -> Chore { garden.chore(@seed, @generation(), level) }
+
+pub fn Game.reach(self, robot: Size, level: Level) -> Reach {
+  reach.reach(@robot(robot).shape, @chore(level).work)
+}
+
+pub fn Game.worker(self, generation: Size, level: Level) -> Size? {
+  @deeds.first_where(deed => deed.generation == generation and deed.level == level)?.worker
+}
+
+// How many of its own generation's chores a robot did.
+pub fn Game.own_chores(self, generation: Size) -> Int {
+  Level.all.count(level => @worker(generation, level) == generation)
+}
+
+pub fn Game.play(edit self, move: Move) {
+  claim if fails { identical(self, old self) }
+  claim if (old self).is_over() { fails }
+
+  // No move changes a robot that's already built, or who made its parts.
+  claim every robot in 0..=(old self).youngest() { @robot(robot) == (old self).robot(robot) }
+
+  match move {
+    :build(plan) => @build(plan)
+    :help(level, elder) => @help(level, elder)
+    :finish => @finish()
+  }
+}
+
+// Builds the child, who then does every chore that it can reach.
+fn Game.build(edit self, plan: Plan) {
+  claim succeeds == (old @phase == :workshop and workshop.is_allowed(old @shop, plan))
+
+  // The child never turns down a chore that it can reach.
+  claim if succeeds {
+    every level: Level {
+      if reach.can_touch(@robot(@youngest()).shape, @chore(level).work) {
+        @deeds.has(Deed { generation: @youngest(), level, worker: @youngest() })
+      }
+    }
+  }
+
+  if @phase != :workshop { fail Refusal.wrong_time }
+  @shop.build(plan) catch _ { fail Refusal.bad_plan }
+  @phase = :garden
+  @resting = plan.resting
+  child = @youngest()
+  levels = Level.all.filter(level => @reach(child, level) == :within)
+  @deeds.extend(levels.map(level => Deed { generation: child, level, worker: child }))
+  @shop.add_wear(child, Wear(levels.size))
+}
+
+// Why an elder won't take over a chore, if it won't.
+pub fn Game.excuse(self, level: Level, elder: Size) -> Refusal? {
+  if @phase != :garden { return :wrong_time }
+  if @worker(@youngest(), level) is not none { return :already_done }
+  if not workshop.is_on_bench(elder, @youngest()) or @resting == elder { return :unavailable }
+  if @reach(elder, level) != :within { return :out_of_reach }
+  if @shop.wear[elder] + helping_wear > max_wear { return :worn_out }
+  none
+}
+
+fn Game.help(edit self, level: Level, elder: Size) {
+  spec child = (old self).youngest()
+  spec is_open = old @phase == :garden and (old self).worker(child, level) is none
+  spec is_fit =
+    child - 5 <= elder < child and old @resting != elder and (old @shop.wear)[elder] <= 5
+  spec work = garden.chore(old @seed, child, level).work
+  claim succeeds == (is_open and is_fit and reach.can_touch((old self).robot(elder).shape, work))
+  claim if succeeds {
+    @deeds == old @deeds + [Deed { generation: child, level, worker: elder }]
+  }
+
+  if @excuse(level, elder) is some(refusal) { fail refusal }
+  @deeds.push(Deed { generation: @youngest(), level, worker: elder })
+  @shop.add_wear(elder, helping_wear)
+}
+
+// A bloom wilts for each chore that's left undone, and one opens if the child did them all alone.
+pub fn Game.blooms_after(self) -> Int {
+  undone = Level.all.count(level => @worker(@youngest(), level) is none)
+  opened = if @own_chores(@youngest()) == Level.all.size { 1 } else { 0 }
+  (@blooms - undone + opened).clamp(0, max_blooms)
+}
+
+fn Game.finish(edit self) {
+  if @phase != :garden { fail Refusal.wrong_time }
+  @blooms = @blooms_after()
+  @resting = none
+  @phase = if @blooms == 0 {
+    :wilted
+  } else if @youngest() == last_generation {
+    :flourished
+  } else {
+    :workshop
+  }
+}
+
+// The player is never stuck, since the parent can always build the whole child.
+pub proof fn is_never_stuck(game: Game) {
+  claim workshop.is_allowed(game.shop, game.shop.parents_plan())
+}
