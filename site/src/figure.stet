@@ -1,0 +1,67 @@
+// How a robot looks: its paint, its proportions and the pose of its arm. Lengths are in
+// millimeters, as in reach.stet, but y runs down as it does in SVG.
+import ./family { Family, Origin, Robot }
+import ./parts { PerPart, Shape }
+import ./reach { Point }
+
+// Every robot has its own tin of paint, which it uses on all that it makes.
+pub data Paint { hue: Int, chroma: F64 }
+
+pub const bare_steel = Paint { hue: 240, chroma: 0.015 }
+
+// Turning by the golden angle keeps neighbors on the bench far apart in color.
+pub fn paint_of(generation: Size) -> Paint {
+  Paint { hue: (35 + generation * 137) % 360, chroma: 0.13 }
+}
+
+pub fn paint_from(origin: Origin) -> Paint {
+  if origin is :built(by, _) { paint_of(by) } else { bare_steel }
+}
+
+// A part is drawn bent by the tilt of its maker's eye. That changes none of its measurements.
+pub data Figure { shape: Shape, paints: PerPart<Paint>, bends: PerPart<F64> }
+
+pub fn figure(family: Family, robot: Robot) -> Figure {
+  Figure {
+    shape: robot.shape,
+    paints: parts.per_part(kind => paint_from(robot.origins.at(kind))),
+    bends: parts.per_part(kind => match robot.origins.at(kind) {
+      :factory => 0.0
+      :built(by, _) => F64(family.robots[by].shape.eye)
+    }),
+  }
+}
+
+pub fn Figure.hip_y(self) -> F64 { -F64(reach.leg_length(@shape)) }
+pub fn Figure.shoulder_y(self) -> F64 { -F64(reach.shoulder_height(@shape)) }
+pub fn Figure.arm(self) -> F64 { F64(reach.arm_length(@shape)) }
+pub fn Figure.folded_arm(self) -> F64 { F64(reach.folded_length(@shape)) }
+pub fn Figure.ruler(self) -> F64 { 2.6 * F64(100 + @shape.ruler) }
+
+// A big body is stout, with a big head. A small one is thin, with a pinhead on a long neck.
+pub fn Figure.girth(self) -> F64 { 200.0 + 1.5 * F64(@shape.body) }
+pub fn Figure.head_scale(self) -> F64 { 1.0 + F64(@shape.body) / 140.0 }
+pub fn Figure.neck(self) -> F64 { 30.0 + 2.6 * F64(max(0, -@shape.body)) }
+pub fn Figure.chin_y(self) -> F64 { @shoulder_y() - 45.0 - @neck() }
+
+// To the tip of the antenna, or of the ruler if that's higher.
+pub fn Figure.height(self) -> F64 {
+  max(280.0 * @head_scale() - @chin_y(), @ruler() - 60.0 - @shoulder_y())
+}
+
+// The turn of each joint of the work arm, in degrees clockwise. Its two halves are equally long.
+pub data Pose { shoulder: F64, elbow: F64 }
+
+pub const waving = Pose { shoulder: 22.0, elbow: -96.0 }
+pub const dozing = Pose { shoulder: 70.0, elbow: -100.0 }
+
+// Puts the hand on the work, or as near to it as the arm allows.
+pub fn Figure.pose_for(self, work: Point) -> Pose {
+  (across, down) = (F64(work.x), -F64(work.y) - @shoulder_y())
+  distance = across.hypot(down).clamp(@folded_arm(), @arm())
+  spread = (distance / @arm()).acos().to_degrees()
+
+  // The elbow points up for low work, which keeps it out of the soil.
+  turn = if down > 0.0 { -spread } else { spread }
+  Pose { shoulder: down.atan2(across).to_degrees() + turn, elbow: -2.0 * turn }
+}
