@@ -14,4 +14,41 @@
   --font-heading: "Iowan Old Style", "Palatino Linotype", Palatino, Georgia, "Liberation Serif", serif;
 }
 
-body { background: var(--paper); color: var(--ink); }
+html, body, .page { background: var(--paper); color: var(--ink); }
+h2, h3 { font-family: var(--font-heading); }
+
+.page { display: grid; grid-template-columns: minmax(0, 1fr); gap: 0.7rem; max-width: 88rem; margin: auto; padding: 0.7rem 1rem 1rem; }
+
+.play {
+  display: grid;
+  grid-template: "nursery scenes" auto "nursery board" 1fr / 17.5rem minmax(0, 1fr);
+  gap: 0.7rem;
+}
+
+/* The board has a column for each maker. The workshop and the garden both fill it with rows. */
+.board {
+  grid-area: board;
+  display: grid;
+  align-content: start;
+  gap: 5px;
+  padding: 0.5rem 0.9rem 0.75rem;
+  border: 2px solid var(--ink);
+  border-radius: 1rem;
+  background: var(--sheet);
+}
+.board-row { display: grid; grid-template-columns: 11rem repeat(var(--makers), minmax(0, 1fr)) 10.5rem; align-items: center; gap: 5px; }
+.board-label { display: grid; align-self: center; line-height: 1.2; }
+.board-label h2 { margin-bottom: 0.3rem; font-size: 1.2rem; line-height: 1.15; }
+.board-label small { color: var(--faint-ink); font-size: 0.75rem; }
+
+@media (max-width: 1100px) {
+  .play { grid-template: "nursery" "scenes" "board" / minmax(0, 1fr); padding-bottom: 4rem; }
+}
+
+@media (max-width: 820px) {
+  .page { padding-inline: 0.5rem; }
+  .board { padding-inline: 0.5rem; }
+  .board-row { grid-template-columns: repeat(var(--makers), minmax(0, 1fr)); gap: 3px; }
+  .board-label, .board-end { grid-column: 1 / -1; }
+  .board-label { display: flex; flex-wrap: wrap; align-items: baseline; gap: 0 0.5rem; }
+}

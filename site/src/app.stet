@@ -1,27 +1,15 @@
-import ./figure
-import ./game { Game }
-import ./robot_picture { Portrait }
-
-// A family in which every parent builds the whole of its child.
-fn unattended() -> Game {
-  var game = Game(0)
-  while not game.is_over() {
-    game.play(
-      if game.phase == :workshop { :build(game.shop.parents_plan()) } else { :finish }
-    ) catch _ {
-      break
-    }
-  }
-
-  game
-}
+import widgets/tooltips
+import ./nursery { Nursery }
+import ./planner { Planner }
+import ./play
 
 view Page() {
-  live family = unattended().shop.family
-
-  <main class="light columns">
-    for generation, robot in @family.robots key generation {
-      <Portrait robot={figure.figure(@family, robot)} label="Generation {generation}"/>
-    }
-  </main>
+  <div class="page light">
+    <h1>"The Robot's Slightly Worse Child"</h1>
+    <main class="play">
+      if play.is_planning { <Planner/> }
+      <Nursery/>
+    </main>
+    <tooltips.Tooltips/>
+  </div>
 }

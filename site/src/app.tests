@@ -1,3 +1,5 @@
 import test_tabs { css, open_tab }
 
-test "the page draws a family" with test_tabs { expect open_tab("/").count(css(".portrait")) == 8 }
+test "a first visit starts a family" with test_tabs {
+  expect open_tab("/").texts(css(".bench .name-tag")) == ["Mabel", "Factory"]
+}

@@ -84,3 +84,9 @@ pub fn Causes.cancel(self) -> Bool {
   upward = max(@copied, 0) + max(@ruler, 0) + max(@eye, 0)
   @total() == 0 and upward >= least_pull
 }
+
+// What a builder's ruler and eye together add to a part.
+pub fn touch(builder: Shape, kind: Kind) -> Int {
+  from = causes(builder, 0, kind)
+  from.ruler + from.eye
+}

@@ -1,0 +1,29 @@
+.bench { align-items: start; padding-bottom: 0.4rem; }
+
+.ancestor { display: grid; justify-items: center; gap: 3px; min-width: 0; font-size: 0.85rem; }
+.ancestor :global(.portrait), .spares svg { width: min(100%, 4.6rem); }
+.ancestor small { color: var(--faint-ink); font-size: 0.75rem; text-align: center; }
+
+.faults { display: flex; flex-wrap: wrap; justify-content: center; gap: 0 0.4rem; }
+.faults span { display: inline-flex; align-items: center; gap: 2px; }
+.faults :global(svg) { width: 0.8rem; height: 0.8rem; }
+
+.wear { display: flex; gap: 1px; width: min(100%, 4.6rem); }
+.wear i { flex: 1; height: 8px; border-radius: 2px; background: var(--rule); }
+.wear .worn { background: var(--rust); }
+.wear .coming { background: repeating-linear-gradient(45deg, #dd8a5c 0 2px, #f7dcc3 2px 4px); }
+.wear .going { background: #8fc4e0; }
+
+.note, .rest { height: 1.5rem; min-height: 0; line-height: 1.5rem; }
+.rest { padding: 0 0.5rem; font-size: 0.75rem; }
+.rest[aria-pressed="true"] { background: #cfe8f6; border-color: #4a8db3; color: var(--ink); }
+
+.crate { fill: #dcb47c; stroke: var(--ink); stroke-width: 1.5; stroke-linejoin: round; }
+.cog { fill: #d5dade; stroke: #7d868e; stroke-width: 5; stroke-dasharray: 4 3.85; paint-order: stroke; }
+
+@media (max-width: 640px) {
+  .ancestor { font-size: 0.66rem; }
+  .ancestor small, .rest { font-size: 0.66rem; }
+  .rest { padding: 0 0.3rem; }
+  .faults { flex-direction: column; }
+}

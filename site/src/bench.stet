@@ -1,0 +1,106 @@
+// The row of ancestors who are still at work, which heads the columns of choices below it.
+import icons { Icon }
+import ./badges { FactoryTag, NameTag }
+import ./parts { max_wear }
+import ./play
+import ./robot_picture { Portrait }
+import ./words
+import ./workshop
+
+pub view Bench(children: view()) {
+  <div class="board-row bench">
+    <div class="board-label">children()</div>
+    for robot in play.game.bench() key robot { <Ancestor robot={robot}/> }
+    <Spares/>
+  </div>
+}
+
+view Ancestor(robot: Size) {
+  live name = play.names[robot]
+  live record = play.game.robot(robot)
+  live is_resting = (if play.is_planning { play.plan.resting } else { play.game.resting }) == robot
+
+  <div class="ancestor" data-generation={robot}>
+    <Portrait
+      robot={play.figure_of(@record)}
+      label={@name}
+      mood={if @is_resting { :asleep } else { :cheerful }}
+    />
+    <NameTag robot={robot}/>
+    <small class="faults">
+      <span data-tip="{@name}'s ruler arm">
+        <Icon name={icons.ruler}/>
+        {words.measurement(:ruler, @record.shape.ruler)}
+      </span>
+      <span data-tip="{@name}'s eye">
+        <Icon name={icons.eye}/>
+        {words.measurement(:eye, @record.shape.eye)}
+      </span>
+    </small>
+    <WearMeter robot={robot}/>
+    if play.is_planning { <RestButton robot={robot}/> }
+  </div>
+}
+
+// Shows the wear that a robot has, and what the plan would add or take away.
+view WearMeter(robot: Size) {
+  live now: Int = play.game.shop.wear[robot]
+  live after = if play.is_planning { play.game.shop.wear_after(play.plan, robot) } else { @now }
+  live text = "Wear {@now} of {max_wear}" + if @after == @now { "" } else { ", going to {@after}" }
+
+  <div class="wear" role="img" aria-label={@text} data-tip={@text}>
+    for notch in 0..max_wear {
+      <i
+        class.worn={notch < @now}
+        class.coming={@now <= notch < @after}
+        class.going={@after <= notch < @now}
+      ></i>
+    }
+  </div>
+}
+
+view RestButton(robot: Size) {
+  live is_resting = play.plan.resting == robot
+  live is_busy = play.plan.jobs_for(:robot(robot)) > 0
+
+  if not workshop.is_on_bench(robot, play.game.generation() + 1) {
+    <small class="note" data-tip="This is the last generation that it can work for.">
+      "Retiring"
+    </small>
+  } else if @is_busy {
+    <small class="note" data-tip="Give its parts to others if you want it to rest.">
+      "Building"
+    </small>
+  } else if play.game.shop.wear[robot] == 0 {
+    <small class="note">"Fresh"</small>
+  } else {
+    <button
+      class="small rest"
+      aria-label="Rest {play.names[robot]}"
+      aria-pressed={@is_resting}
+      data-tip="One robot a generation can rest. It loses all its wear, but does no work."
+      on.click={play.toggle_rest(robot)}
+    >
+      if @is_resting { "Resting" } else { "Rest" }
+    </button>
+  }
+}
+
+view Spares() {
+  live left = play.game.shop.spares
+    - if play.is_planning { play.plan.jobs_for(:factory) } else { 0 }
+
+  <div class="ancestor spares">
+    <svg viewBox="0 0 100 100" aria-hidden="true">
+      for spare in 0..@left {
+        <circle class="cog" cx={26 + spare * 12} cy={52 - spare % 2 * 9} r="10"/>
+      }
+      <path
+        class="crate"
+        d="M 12 56 h 76 v 39 h -76 z M 12 69 h 76 M 12 82 h 76 M 23 56 v 39 M 77 56 v 39"
+      />
+    </svg>
+    <FactoryTag/>
+    <small class="spares-left">"{@left.with_noun("spare")} left"</small>
+  </div>
+}

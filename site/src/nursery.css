@@ -1,0 +1,33 @@
+.nursery {
+  grid-area: nursery;
+  display: flex;
+  flex-direction: column;
+  gap: 0.75rem;
+  padding: 0.75rem;
+  border: 2px solid var(--ink);
+  border-radius: 1rem;
+  background: var(--sheet);
+}
+
+.stand { border-radius: 0.6rem; background: linear-gradient(#fdf0c8 93%, #b9d58b 93%); overflow: hidden; }
+
+/* A child that's only planned stands on graph paper. */
+.on-paper {
+  background:
+    linear-gradient(#ffffff90 1px, transparent 1px) 0 0 / 1.25rem 1.25rem,
+    linear-gradient(90deg, #ffffff90 1px, transparent 1px) 0 0 / 1.25rem 1.25rem,
+    #c9e0f0;
+}
+
+.about { display: grid; align-content: start; gap: 0.5rem; font-size: 0.9rem; line-height: 1.35; }
+.about h2 { font-size: 1.45rem; }
+.about p { margin: 0; }
+.happy { padding: 0.3rem 0.55rem; border-radius: 0.5rem; background: #fdeeb5; font-weight: 700; }
+.go-on { min-height: 3rem; margin-top: auto; font-size: 1.1rem; }
+
+@media (max-width: 1100px) {
+  .nursery { display: grid; grid-template-columns: minmax(0, 8.5rem) 1fr; align-items: center; }
+  .about { font-size: 0.82rem; }
+  .about h2 { font-size: 1.2rem; }
+  .go-on { position: fixed; inset: auto 0.75rem 0.75rem; z-index: 3; max-width: 24rem; margin-inline: auto; box-shadow: 0 3px 12px #33291f66; }
+}

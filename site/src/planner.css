@@ -1,0 +1,43 @@
+.choice {
+  position: relative;
+  display: flex;
+  align-items: center;
+  justify-content: center;
+  gap: 0 0.35rem;
+  height: 2.25rem;
+  border: 2px solid transparent;
+  border-radius: 0.6rem;
+  background: oklch(0.955 calc(var(--chroma) * 0.25) var(--hue));
+  font-size: 0.92rem;
+  font-variant-numeric: tabular-nums;
+  transition: background 0.15s;
+}
+.choice:hover { border-color: oklch(0.7 var(--chroma) var(--hue)); }
+.choice:has(:checked) { border-color: var(--ink); background: oklch(0.82 var(--chroma) var(--hue)); font-weight: 700; }
+.choice:has(:disabled) { border: 2px dashed var(--rule); background: none; color: #9a8e78; }
+.choice:has(:focus-visible) { outline: 3px solid var(--ring); outline-offset: 1px; }
+.choice input { position: absolute; inset: 0; width: 100%; height: 100%; margin: 0; opacity: 0; cursor: pointer; }
+.choice input:disabled { cursor: not-allowed; }
+
+.dots { display: flex; gap: 2px; }
+.dots i { width: 7px; height: 7px; border: 1px solid currentColor; border-radius: 50%; }
+.dots .reached { background: currentColor; }
+
+.sparkle { position: absolute; top: -0.65rem; right: -0.3rem; color: var(--gold); font-size: 1.1rem; -webkit-text-stroke: 1px var(--ink); pointer-events: none; }
+
+.breakdown { display: flex; gap: 0; margin: 0; text-align: center; line-height: 1.15; }
+.breakdown div { flex: 1; }
+.breakdown dt { color: var(--faint-ink); font-size: 0.7rem; font-weight: 400; }
+.breakdown dd { margin: 0; font-size: 0.85rem; }
+.spare { margin: 0; color: var(--faint-ink); font-size: 0.8rem; text-align: center; }
+
+@media (max-width: 640px) {
+  .choice { flex-direction: column; height: 2.75rem; font-size: 0.82rem; }
+}
+
+@media (max-width: 820px) {
+  .breakdown { justify-content: end; gap: 0.7rem; }
+  .breakdown div { display: flex; flex: none; align-items: baseline; gap: 0.25rem; }
+  .breakdown dd { font-size: 0.75rem; }
+  .spare { text-align: end; }
+}

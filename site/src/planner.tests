@@ -1,0 +1,83 @@
+import test_tabs { css, wait }
+import ./visit { go_on, open_game }
+
+with test_tabs
+
+test "each maker's part is shown with its error, and the chosen one's causes" {
+  tab = open_game()
+  expect tab.texts(css(".choice .error"))
+    == ["−1%", "0%", "−2%", "0%", "+4%", "0%", "−7°", "0°", "0%", "0%"]
+  expect tab.texts(css(".part-legs dd")) == ["+2", "+1", "−2", "−2"]
+  expect tab.texts(css(".part-arm dd")) == ["−3", "+1", "+2", "−2"]
+  expect tab.texts(css(".faults span")) == ["+3%", "−4°"]
+  expect tab.texts(css(".touch b")) == ["−1", "+5"]
+}
+
+test "the garden's wishes are those of this generation, and of five generations on" {
+  tab = open_game(14, :breeder)
+  expect tab.texts(css(".part-legs .board-label small")) == ["The garden suits +18%"]
+  expect tab.texts(css(".part-arm .board-label small")) == ["The garden suits +2%"]
+  expect tab.texts(css(".outlook"))
+    == ["By generation 20 the garden will suit legs of +32% and a work arm of +4%."]
+}
+
+test "a spare leaves the crate when it's chosen, and goes back if the choice is changed" {
+  tab = open_game()
+  tab.click("Eye by the factory")
+  expect tab.is_visible("4 spares left") and tab.is_visible("A spare has no error.")
+  expect tab.attribute(css(".wear"), "aria-label") == "Wear 2 of 8, going to 6"
+  tab.click("Eye by Mabel")
+  expect tab.is_visible("5 spares left") and not tab.is_visible("A spare has no error.")
+}
+
+test "no spare can be chosen once they're all used" {
+  tab = open_game()
+  for kind in Kind.all { tab.click("{kind.label} by the factory") }
+  go_on(tab)
+  go_on(tab)
+  expect tab.is_visible("0 spares left") and tab.is_disabled("Legs by the factory")
+}
+
+test "a worn robot can't be given more than it can stand" {
+  tab = open_game(1)
+  expect not tab.is_disabled("Legs by Mabel")
+  tab.click("Eye by Mabel")
+  expect tab.is_disabled("Legs by Mabel") and tab.is_checked("Eye by Mabel")
+  expect tab.count(css("button.rest")) == 0
+}
+
+test "a rested robot builds nothing now, and builds better afterward" {
+  tab = open_game(1)
+  expect tab.texts(css(".part-legs .error")).first() == "−6%"
+  tab.click("Rest Mabel")
+  expect tab.is_disabled("Legs by Mabel")
+  go_on(tab)
+  go_on(tab)
+  expect tab.texts(css(".part-legs .error")).first() == "+1%"
+  expect tab.is_checked("Legs by Fennel")
+}
+
+test "only one robot rests at a time, and a second press wakes it" {
+  tab = open_game(2)
+  tab.click("Rest Mabel")
+  tab.click("Rest Parsnip")
+  expect tab.texts(css("button.rest")) == ["Rest", "Resting"]
+  tab.click("Rest Parsnip")
+  expect tab.texts(css("button.rest")) == ["Rest", "Rest"]
+}
+
+test "the dots count the chores that each limb would reach" {
+  tab = open_game(4)
+  expect tab.count(css(".part-arm .choice:has(:checked) .reached")) == 1
+  tab.click("Work arm by the factory")
+  expect tab.count(css(".part-arm .choice:has(:checked) .reached")) == 3
+}
+
+test "a double click on Build builds one child, and doesn't skip the garden" {
+  tab = open_game()
+  tab.double_click("Build Parsnip")
+  wait(1s)
+  expect tab.is_visible("Meet Parsnip")
+  tab.reload()
+  expect tab.is_visible("Meet Parsnip")
+}

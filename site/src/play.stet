@@ -1,0 +1,64 @@
+// The game that's being played. It's saved in the browser after every move.
+import storage
+import ./diary { Diary }
+import ./family { Robot }
+import ./figure { Figure }
+import ./game { Move }
+import ./garden { Seed }
+import ./parts { Kind }
+import ./words
+import ./workshop { Maker, Plan }
+
+var first_seed = any_seed()
+
+// The choices so far for the child that's about to be built, once the player has made any.
+var draft: Plan? = none
+
+live saved = storage.slot(
+  "family",
+  Diary { seed: @first_seed },
+  from_text: diary.read,
+  on.outside_change: @draft = none,
+)
+
+pub live game = @saved.value.replay() else panic("a diary holds only moves that were allowed")
+pub live names = words.names(@game.seed)
+pub live is_planning = @game.phase == :workshop
+pub live plan = @draft else @game.shop.parents_plan()
+
+// The current generation's robot, as it is or as it would be.
+pub live child = if @is_planning {
+  @game.shop.preview(@plan)
+} else {
+  @game.robot(@game.youngest())
+}
+
+pub live childs_name = @names[@game.generation()]
+
+fn any_seed() -> Seed { Seed(Random.below(1_000_000)) }
+
+pub fn figure_of(robot: Robot) -> Figure { figure.figure(@game.shop.family, robot) }
+
+pub fn choose_maker(kind: Kind, maker: Maker) { revise(@plan.with_maker(kind, maker)) }
+
+pub fn toggle_rest(robot: Size) {
+  revise(Plan { ..@plan, resting: if @plan.resting == robot { none } else { robot } })
+}
+
+fn revise(revised: Plan) {
+  if @is_planning and @game.shop.objection(revised) is none { @draft = revised }
+}
+
+fn make(move: Move) {
+  @draft = none
+  @saved.change(it => it.record(move))
+}
+
+// Builds the child, or leaves the garden. One button does both, so this pauses afterward, or a
+// double click would skip the garden.
+pub action go_on() {
+  skip if running
+
+  make(if @is_planning { :build(@plan) } else { :finish })
+  await sleep(400ms)
+}

@@ -1,0 +1,22 @@
+// Ways for the page tests to open a game, and to move it on.
+import json
+import test_tabs { BrowserTab, css, open_blank_tab, wait }
+import ./diary { Diary }
+import ./game { Game }
+import ./gardener
+
+// Opens family 0, whose founder has legs of +2, a work arm of −3, a ruler of +3, an eye of −4 and a
+// body of +3, after some generations have been played.
+pub fn open_game(generations: Int = 0, style: gardener.Style = :careless) -> BrowserTab {
+  var game = Game(0)
+  moves = gardener.play(edit game, style, generations)
+  tab = open_blank_tab()
+  tab.store(:local, "family", json.encode(Diary { seed: 0, moves }))
+  tab.visit("/")
+  tab
+}
+
+pub fn go_on(tab: BrowserTab) {
+  tab.click(css(".go-on"))
+  wait(1s)
+}
