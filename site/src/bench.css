@@ -4,9 +4,9 @@
 .ancestor :global(.portrait), .spares svg { width: min(100%, 4.6rem); }
 .ancestor small { color: var(--faint-ink); font-size: 0.75rem; text-align: center; }
 
-.faults { display: flex; flex-wrap: wrap; justify-content: center; gap: 0 0.4rem; }
-.faults span { display: inline-flex; align-items: center; gap: 2px; }
-.faults :global(svg) { width: 0.8rem; height: 0.8rem; }
+.faults { display: flex; justify-content: center; gap: 0 0.25rem; letter-spacing: -0.02em; }
+.faults span { display: inline-flex; align-items: center; gap: 1px; }
+.faults :global(svg) { width: 0.7rem; height: 0.7rem; }
 
 .wear { display: flex; gap: 1px; width: min(100%, 4.6rem); }
 .wear i { flex: 1; height: 8px; border-radius: 2px; background: var(--rule); }

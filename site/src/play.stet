@@ -4,7 +4,7 @@ import ./diary { Diary }
 import ./family { Robot }
 import ./figure { Figure }
 import ./game { Move }
-import ./garden { Seed }
+import ./garden { Level, Seed }
 import ./parts { Kind }
 import ./words
 import ./workshop { Maker, Plan }
@@ -38,6 +38,11 @@ pub live childs_name = @names[@game.generation()]
 fn any_seed() -> Seed { Seed(Random.below(1_000_000)) }
 
 pub fn figure_of(robot: Robot) -> Figure { figure.figure(@game.shop.family, robot) }
+
+// The robot to show at a chore, which is whoever did it, or else the child.
+pub fn robot_at(level: Level) -> Size {
+  @game.worker(@game.generation(), level) else @game.generation()
+}
 
 pub fn choose_maker(kind: Kind, maker: Maker) { revise(@plan.with_maker(kind, maker)) }
 

@@ -2,6 +2,7 @@
 import random
 import ./garden { Seed }
 import ./parts { Kind }
+import ./reach { Reach }
 
 const childrens_names = """
   Pip Bolt Nib Tansy Rivet Clover Widget Sorrel Cog Fennel Dibber Tock Parsnip Gasket Bramble Dot
@@ -24,6 +25,14 @@ pub fn signed(number: Int) -> Text {
 }
 
 pub fn measurement(kind: Kind, error: Int) -> Text { "{signed(error)}{kind.unit}" }
+
+pub fn reach_text(reach: Reach) -> Text {
+  match reach {
+    :within => "Within reach"
+    :too_far(gap) => "{gap} mm too far"
+    :too_close(gap) => "{gap} mm too close"
+  }
+}
 
 // Such as "legs, eye and body".
 pub fn part_list(kinds: [Kind]) -> Text {
