@@ -31,7 +31,7 @@ fn fifth_garden() -> Game {
 
 test "a child does the chores that it can reach, and is worn by those alone" {
   game = fifth_garden()
-  expect Level.all.map(level => game.reach(5, level)) == [:within, :too_close(11), :too_close(43)]
+  expect Level.all.map(level => game.reach(5, level)) == [:within, :too_close(20), :too_close(28)]
   expect Level.all.map(level => game.worker(5, level)) == [some(Size(5)), none, none]
   expect game.shop.wear == [7, 0, 8, 0, 8, 1]
 }

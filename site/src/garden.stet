@@ -79,7 +79,7 @@ const lowest_work = 70
 pub fn chore(seed: Seed, generation: Size, level: Level) -> Chore {
   var dice = random.stream(seed, generation * Level.all.size + Int(level))
   (shape, chapter) = (ideal(generation), chapter_of(generation))
-  room = 65 - min(generation, last_generation) / 3 + dice.below(26)
+  room = 50 - min(generation, last_generation) / 5 + dice.below(26)
   stretch = reach.arm_length(shape) - room
   (task, distance, slope) = match level {
     :high => (chapter.high, stretch, 70 + dice.below(21))

@@ -1,14 +1,14 @@
 // The five parts of a robot, and how a builder's faults get into the parts that it makes.
 import json { Json }
 
-// An eye that tips up makes upright parts too big and arms too short, which is what `eye_sign`
-// says.
+// An eye that tips up adds to the legs and the eye that it makes, and takes from the arms and the
+// body. That's what `eye_sign` says.
 pub table Kind | label: Str  | unit: Str | eye_sign: Int {
   legs         | "Legs"      | "%"       | 1
   arm          | "Work arm"  | "%"       | -1
   ruler        | "Ruler arm" | "%"       | -1
   eye          | "Eye"       | "°"       | 1
-  body         | "Body"      | "%"       | 1
+  body         | "Body"      | "%"       | -1
 }
 
 // One value for each part, such as its error or its maker.
@@ -66,7 +66,7 @@ pub fn Causes.error(self) -> Error { @total().clamp(-max_error, max_error) }
 
 // The error of the part that this builder would make. Nothing is left to chance.
 pub fn error_by(builder: Shape, wear: Wear, kind: Kind) -> Error {
-  spec from_eye = if kind is :arm | :ruler { -(builder.eye / 2) } else { builder.eye / 2 }
+  spec from_eye = if kind is :legs | :eye { builder.eye / 2 } else { -(builder.eye / 2) }
   spec total = builder.at(kind) + builder.ruler / 2 + from_eye - wear
   claim result == max(-max_error, min(total, max_error))
 

@@ -3,7 +3,7 @@ const crooked: Shape = PerPart { legs: 10, arm: -4, ruler: -7, eye: 12, body: 30
 test "a part gets its builder's own error, half its ruler's, half its eye's and all its wear" {
   expect causes(crooked, 2, :legs) == Causes { copied: 10, ruler: -3, eye: 6, wear: -2 }
   made = per_part(kind => error_by(crooked, 2, kind))
-  expect made == PerPart { legs: 11, arm: -15, ruler: -18, eye: 13, body: 31 }
+  expect made == PerPart { legs: 11, arm: -15, ruler: -18, eye: 13, body: 19 }
 }
 
 test "a short ruler shortens everything that it measures" (kind: Kind) {

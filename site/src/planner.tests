@@ -6,7 +6,7 @@ with test_tabs
 test "each maker's part is shown with its error, and the chosen one's causes" {
   tab = open_game()
   expect tab.texts(css(".choice .error"))
-    == ["−1%", "0%", "−2%", "0%", "+4%", "0%", "−7°", "0°", "0%", "0%"]
+    == ["−1%", "0%", "−2%", "0%", "+4%", "0%", "−7°", "0°", "+4%", "0%"]
   expect tab.texts(css(".part-legs dd")) == ["+2", "+1", "−2", "−2"]
   expect tab.texts(css(".part-arm dd")) == ["−3", "+1", "+2", "−2"]
   expect tab.texts(css(".faults span")) == ["+3%", "−4°"]

@@ -5,13 +5,13 @@ with test_tabs
 
 test "the scenes follow the plan, and the child then does just what they promised" {
   tab = open_game(4)
-  expect tab.texts(css(".verdict")) == ["Within reach", "11 mm too close", "43 mm too close"]
+  expect tab.texts(css(".verdict")) == ["Within reach", "20 mm too close", "28 mm too close"]
   tab.click("Work arm by the factory")
   expect tab.texts(css(".verdict")) == ["Within reach", "Within reach", "Within reach"]
   tab.click("Work arm by Teasel")
   go_on(tab)
   expect tab.texts(css(".verdict"))
-    == ["Done by Thistle", "Thistle declines: 11 mm too close", "Thistle declines: 43 mm too close"]
+    == ["Done by Thistle", "Thistle declines: 20 mm too close", "Thistle declines: 28 mm too close"]
   expect tab.count(css(".sparkles")) == 1
 }
 
@@ -23,7 +23,7 @@ test "the ring and the work are drawn where the rules have them" {
   expect tab.attribute(css(".scene-low .band"), "r") == "425.5"
   expect tab.attribute(css(".scene-low .band"), "stroke-width") == "213"
   expect tab.attribute(css(".scene-low .upper-arm > g"), "transform") == "translate(266 0)"
-  expect tab.attribute(css(".scene-low .work"), "transform") == "translate(207 -216)"
+  expect tab.attribute(css(".scene-low .work"), "transform") == "translate(217 -205)"
 }
 
 test "each chapter has its own chores" {
