@@ -19,6 +19,9 @@ h2, h3 { font-family: var(--font-heading); }
 
 .page { display: grid; grid-template-columns: minmax(0, 1fr); gap: 0.7rem; max-width: 88rem; margin: auto; padding: 0.7rem 1rem 1rem; }
 
+.masthead { display: flex; flex-wrap: wrap; align-items: center; gap: 0.4rem 1.4rem; }
+.masthead h1 { margin: 0 auto 0 0; font-size: 1.6rem; }
+
 .play {
   display: grid;
   grid-template: "nursery scenes" auto "nursery board" 1fr / 17.5rem minmax(0, 1fr);
@@ -31,6 +34,7 @@ h2, h3 { font-family: var(--font-heading); }
   display: grid;
   align-content: start;
   gap: 5px;
+  min-height: 24.6rem;
   padding: 0.5rem 0.9rem 0.75rem;
   border: 2px solid var(--ink);
   border-radius: 1rem;

@@ -44,6 +44,8 @@ pub fn Figure.head_scale(self) -> F64 { 1.0 + F64(@shape.body) / 140.0 }
 pub fn Figure.neck(self) -> F64 { 30.0 + 2.6 * F64(max(0, -@shape.body)) }
 pub fn Figure.chin_y(self) -> F64 { @shoulder_y() - 45.0 - @neck() }
 
+pub fn Figure.left_edge(self) -> F64 { -@girth() - 130.0 - @ruler() * 0.3 }
+
 // To the tip of the antenna, or of the ruler if that's higher.
 pub fn Figure.height(self) -> F64 {
   max(280.0 * @head_scale() - @chin_y(), @ruler() - 60.0 - @shoulder_y())

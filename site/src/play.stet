@@ -54,6 +54,8 @@ fn revise(revised: Plan) {
   if @is_planning and @game.shop.objection(revised) is none { @draft = revised }
 }
 
+pub fn ask(level: Level, elder: Size) { make(:help(level, elder)) }
+
 fn make(move: Move) {
   @draft = none
   @saved.change(it => it.record(move))

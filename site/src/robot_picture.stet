@@ -5,7 +5,7 @@ pub type Mood = cheerful | worried | asleep
 
 // A robot by itself. All are drawn to one scale, unless they'd outgrow the frame.
 pub view Portrait(robot: Figure, label: Str, mood: Mood = :cheerful) {
-  live left = -robot.girth() - 130.0 - robot.ruler() * 0.3
+  live left = robot.left_edge()
   live right = robot.arm() * 0.62 + 60.0
   live size = max(960.0, max(robot.height() + 90.0, @right - @left + 40.0))
 

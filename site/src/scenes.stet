@@ -33,7 +33,7 @@ view Scene(level: Level) {
 
   <figure class="scene scene-{level.name}" class.missed={not @is_within} class.done={@is_done}>
     <svg
-      viewBox="{90.0 - @height * 0.6} {70.0 - @height} {@height * 1.2} {@height}"
+      viewBox="{min(90.0 - @height * 0.6, @drawn.left_edge())} {70.0 - @height} {@height * 1.2} {@height}"
       preserveAspectRatio="xMidYMax meet"
       aria-hidden="true"
     >

@@ -1,0 +1,52 @@
+import test_tabs { BrowserTab, css }
+import ./visit { go_on, open_game }
+
+with test_tabs
+
+fn blooms(tab: BrowserTab) -> Text? { tab.attribute(css(".blooms"), "aria-label") }
+
+// The fifth child misses the tomato and the strawberry. Parsnip has had a rest, and Dot is having
+// one.
+fn two_chores_left() -> BrowserTab {
+  tab = open_game(3)
+  tab.click("Rest Parsnip")
+  go_on(tab)
+  go_on(tab)
+  tab.click("Rest Dot")
+  go_on(tab)
+  tab
+}
+
+test "an elder who's asked does the chore, and is worn by it" {
+  tab = two_chores_left()
+  expect tab.texts(css(".chore-near .offer"))
+    == ["Too worn", "Ask", "Too worn", "Resting", "Too worn"]
+  expect tab.texts(css(".tally")) == ["2 blooms will wilt for want of care."]
+  tab.click("Pick the tomato: ask Parsnip")
+  expect tab.texts(css(".scene-near .verdict")) == ["Done by Parsnip"]
+  expect tab.texts(css(".settled")) == ["Done by Thistle", "Done by Parsnip"]
+  expect tab.attribute(css(`[data-generation="1"] .wear`), "aria-label") == "Wear 3 of 8"
+  expect tab.texts(css(".tally")) == ["1 bloom will wilt for want of care."]
+  expect blooms(tab) == "6 of 6 blooms"
+  go_on(tab)
+  expect blooms(tab) == "5 of 6 blooms" and tab.count(css(".bloom.open")) == 5
+  expect tab.texts(css(".generation span")) == ["Generation 6 of 50"]
+}
+
+test "a sound child wins back one bloom" {
+  tab = two_chores_left()
+  go_on(tab)
+  tab.click("Legs by the factory")
+  tab.click("Work arm by the factory")
+  go_on(tab)
+  expect tab.texts(css(".tally")) == ["All done without help, so a new bloom opens."]
+  go_on(tab)
+  expect blooms(tab) == "5 of 6 blooms"
+}
+
+test "an elder who can't reach says so, and can't be asked" {
+  tab = open_game(5)
+  go_on(tab)
+  expect tab.texts(css(".chore-near .offer"))[3..] == ["3 mm too close", "45 mm too close"]
+  expect tab.count(css("button.offer")) == 0
+}
