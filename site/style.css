@@ -17,6 +17,8 @@
 html, body, .page { background: var(--paper); color: var(--ink); }
 h2, h3 { font-family: var(--font-heading); }
 
+dialog { border: 2px solid var(--ink); border-radius: 1rem; background: var(--sheet); color: var(--ink); }
+
 .page { display: grid; grid-template-columns: minmax(0, 1fr); gap: 0.7rem; max-width: 88rem; margin: auto; padding: 0.7rem 1rem 1rem; }
 
 .masthead { display: flex; flex-wrap: wrap; align-items: center; gap: 0.4rem 1.4rem; }

@@ -3,6 +3,7 @@ import ./helpers { Helpers }
 import ./nursery { Nursery }
 import ./planner { Planner }
 import ./play
+import ./record { RecordDialog }
 import ./scenes { Scenes }
 import ./standing { Standing }
 
@@ -17,6 +18,7 @@ view Page() {
       if play.is_planning { <Planner/> } else { <Helpers/> }
       <Nursery/>
     </main>
+    <RecordDialog/>
     <tooltips.Tooltips/>
   </div>
 }

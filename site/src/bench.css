@@ -1,7 +1,9 @@
 .bench { align-items: start; padding-bottom: 0.4rem; }
 
 .ancestor { display: grid; justify-items: center; gap: 3px; min-width: 0; font-size: 0.85rem; }
-.ancestor :global(.portrait), .spares svg { width: min(100%, 4.6rem); }
+.sitting, .spares svg { width: min(100%, 4.6rem); }
+.sitting { padding: 0; border-radius: 0.5rem; }
+.sitting:hover { background: #fdf0c8; }
 .ancestor small { color: var(--faint-ink); font-size: 0.75rem; text-align: center; }
 
 .faults { display: flex; justify-content: center; gap: 0 0.25rem; letter-spacing: -0.02em; }

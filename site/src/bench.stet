@@ -3,6 +3,7 @@ import icons { Icon }
 import ./badges { FactoryTag, NameTag }
 import ./parts { max_wear }
 import ./play
+import ./record
 import ./robot_picture { Portrait }
 import ./words
 import ./workshop
@@ -17,24 +18,26 @@ pub view Bench(children: view()) {
 
 view Ancestor(robot: Size) {
   live name = play.names[robot]
-  live record = play.game.robot(robot)
+  live built = play.game.robot(robot)
   live is_resting = (if play.is_planning { play.plan.resting } else { play.game.resting }) == robot
 
   <div class="ancestor" data-generation={robot}>
-    <Portrait
-      robot={play.figure_of(@record)}
-      label={@name}
-      mood={if @is_resting { :asleep } else { :cheerful }}
-    />
+    <button class="plain sitting" aria-label="{@name}'s record" on.click={record.open(robot)}>
+      <Portrait
+        robot={play.figure_of(@built)}
+        label={@name}
+        mood={if @is_resting { :asleep } else { :cheerful }}
+      />
+    </button>
     <NameTag robot={robot}/>
     <small class="faults">
       <span data-tip="{@name}'s ruler arm">
         <Icon name={icons.ruler}/>
-        {words.measurement(:ruler, @record.shape.ruler)}
+        {words.measurement(:ruler, @built.shape.ruler)}
       </span>
       <span data-tip="{@name}'s eye">
         <Icon name={icons.eye}/>
-        {words.measurement(:eye, @record.shape.eye)}
+        {words.measurement(:eye, @built.shape.eye)}
       </span>
     </small>
     <WearMeter robot={robot}/>

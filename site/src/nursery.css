@@ -22,6 +22,8 @@
 .about { display: grid; align-content: start; gap: 0.5rem; font-size: 0.9rem; line-height: 1.35; }
 .about h2 { margin: 0; font-size: 1.45rem; }
 .about p { margin: 0; }
+.about .link { justify-self: start; }
+.caption { font-family: var(--font-heading); font-size: 1.25em; font-style: italic; }
 .happy { padding: 0.3rem 0.55rem; border-radius: 0.5rem; background: #fdeeb5; font-weight: 700; }
 .go-on { min-height: 3rem; margin-top: auto; font-size: 1.1rem; }
 

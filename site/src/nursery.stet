@@ -1,7 +1,9 @@
 // The current generation's robot, and the button that moves the game on.
+import ./captions
 import ./garden { last_generation }
 import ./parts
 import ./play
+import ./record
 import ./robot_picture { Portrait }
 import ./words { measurement, signed }
 
@@ -20,6 +22,12 @@ pub view Nursery() {
         <p class="happy">"★ Errors cancel in its {words.part_list(@happy)}!"</p>
       }
       if play.game.generation() < last_generation { <Outlook/> }
+      if not play.is_planning {
+        <p class="caption">{captions.caption(play.game.shop.family, play.game.youngest())}</p>
+        <button class="link" on.click={record.open(play.game.youngest())}>
+          "Trace its errors"
+        </button>
+      }
     </div>
     <button class="primary go-on" on.click={play.go_on()}>
       if play.is_planning {

@@ -1,0 +1,58 @@
+import test_tabs { BrowserTab, css, role }
+import ./visit { go_on, open_game }
+
+with test_tabs
+
+// Fennel's work arm is by Mabel, its eye is a spare, and the rest is by Parsnip.
+fn fennels_record() -> BrowserTab {
+  tab = open_game(1)
+  tab.click("Work arm by Mabel")
+  tab.click("Eye by the factory")
+  go_on(tab)
+  tab.click("Trace its errors")
+  tab
+}
+
+fn choose_part(tab: BrowserTab, label: Str) { tab.click(css(".part-tab small", text: label)) }
+
+test "each part shows its one maker, and the line that it came down" {
+  tab = fennels_record()
+  expect tab.texts(css(".part-tab b")) == ["−5%", "−7%", "+6%", "0°", "+6%"]
+  expect tab.texts(css(".maker")) == ["Made by Parsnip, whose wear was 3"]
+  expect tab.texts(css(".descent li")) == ["Factory", "Mabel +2", "Parsnip −1", "Fennel −5"]
+  choose_part(tab, "Work arm")
+  expect tab.texts(css(".maker")) == ["Made by Mabel, whose wear was 7"]
+  expect tab.texts(css(".descent li")) == ["Factory", "Mabel −3", "Fennel −7"]
+  choose_part(tab, "Eye")
+  expect tab.texts(css(".maker")) == ["Made by Factory"]
+    and tab.is_visible("There's no error to trace.")
+}
+
+test "an error can be followed, a branch at a time, back to the factory" {
+  tab = fennels_record()
+  tab.click(css("[role=treeitem]", showing: "−3 judged by Parsnip's eye"))
+  tab.click(css("[role=treeitem]", showing: "+1 measured with Mabel's ruler arm"))
+  expect tab.texts(role(:treeitem)) == [
+    "−1 copied from Parsnip's legs (−1%)",
+    "+2 measured with Parsnip's ruler arm (+4%)",
+    "−3 judged by Parsnip's eye (−7°)",
+    "−4 copied from Mabel's eye (−4°)",
+    "+1 measured with Mabel's ruler arm (+3%)",
+    "+3 as it came from the factory",
+    "−2 judged by Mabel's eye (−4°)",
+    "−2 from Mabel's worn joints",
+    "−3 from Parsnip's worn joints",
+  ]
+}
+
+test "Older and Younger stop at the ends of the family, and Escape closes the record" {
+  tab = fennels_record()
+  expect tab.is_disabled("Younger")
+  tab.click("Older")
+  tab.click("Older")
+  expect tab.is_visible("The founder") and tab.is_disabled("Older")
+  tab.press("escape")
+  expect not tab.is_visible("The founder")
+  tab.click("Parsnip's record")
+  expect tab.texts(css(".sitter small")) == ["Generation 1"]
+}
