@@ -14,6 +14,13 @@
   --font-heading: "Iowan Old Style", "Palatino Linotype", Palatino, Georgia, "Liberation Serif", serif;
 }
 
+/* Each chapter's colors, for its scenes and its photographs. */
+.kitchen { --sky: #d9eef5; --hills: #c4e0b0; --ground: #9cc46e; --sun: #fbe38c; }
+.orchard { --sky: #fdeccb; --hills: #e3dfa2; --ground: #b3c265; --sun: #fbd07a; --trees: #c5d38e; }
+.pond { --sky: #e0f3ec; --hills: #b7dcc0; --ground: #86bd8b; --sun: #fdf3b4; }
+.rockery { --sky: #f9e2dc; --hills: #e5cdd0; --ground: #d3b98f; --sun: #fff6e0; }
+.evening { --sky: #6470a8; --hills: #566a94; --ground: #4f7d6e; --sun: #fdf6d8; --trees: #4b638a; }
+
 html, body, .page { background: var(--paper); color: var(--ink); }
 h2, h3 { font-family: var(--font-heading); }
 
@@ -23,6 +30,8 @@ dialog { border: 2px solid var(--ink); border-radius: 1rem; background: var(--sh
 
 .masthead { display: flex; flex-wrap: wrap; align-items: center; gap: 0.4rem 1.4rem; }
 .masthead h1 { margin: 0 auto 0 0; font-size: 1.6rem; }
+
+.masthead [role="tablist"] { border: 0; }
 
 .play {
   display: grid;

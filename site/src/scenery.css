@@ -1,9 +1,3 @@
-.kitchen { --sky: #d9eef5; --hills: #c4e0b0; --ground: #9cc46e; --sun: #fbe38c; }
-.orchard { --sky: #fdeccb; --hills: #e3dfa2; --ground: #b3c265; --sun: #fbd07a; --trees: #c5d38e; }
-.pond { --sky: #e0f3ec; --hills: #b7dcc0; --ground: #86bd8b; --sun: #fdf3b4; }
-.rockery { --sky: #f9e2dc; --hills: #e5cdd0; --ground: #d3b98f; --sun: #fff6e0; }
-.evening { --sky: #6470a8; --hills: #566a94; --ground: #4f7d6e; --sun: #fdf6d8; --trees: #4b638a; }
-
 .sky { fill: var(--sky); }
 .sun { fill: var(--sun); }
 .hills { fill: var(--hills); }

@@ -1,0 +1,65 @@
+import test_tabs { BrowserTab, css, wait }
+import ./visit { go_on, open_game }
+
+with test_tabs
+
+fn open_album(generations: Int) -> BrowserTab {
+  tab = open_game(generations)
+  tab.click("Album")
+  tab
+}
+
+test "the album has every robot that's been built, and none that's only planned" {
+  expect open_album(2).texts(css(".photo b"))
+    == ["Mabel the founder", "Parsnip no. 1", "Fennel no. 2"]
+}
+
+test "a new family's album says what to do" {
+  tab = open_album(0)
+  expect tab.is_visible("There's room for fifty more. Build the first in the workshop.")
+  tab.click("Only the happy accidents (0)")
+  expect tab.is_visible("No errors have cancelled yet. Look for a ★ in the workshop.")
+}
+
+// Parsnip makes a work arm of −2 copied, +2 for its ruler, +3 for its eye and −3 for its wear.
+test "a happy accident is starred in the workshop, and remembered in the album" {
+  tab = open_game(1)
+  expect tab.count(css(".part-arm .choice:has(:checked) .sparkle")) == 1
+    and tab.count(css(".sparkle")) == 1
+  expect tab.is_visible("★ Errors cancel in its work arm!")
+  go_on(tab)
+  tab.click("Album")
+  tab.click("Only the happy accidents (1)")
+  expect tab.texts(css(".photo b")) == ["Fennel no. 2"]
+  expect tab.texts(css(".sticker")) == ["★ Errors cancelled in its work arm"]
+  expect tab.count(css(".lucky")) == 1 and tab.attribute(css(".chart-arm .lucky"), "cx") == "200"
+  tab.click(css(".photo"))
+  expect tab.texts(css("[aria-selected=true] .part-tab small")) == ["Work arm"]
+}
+
+test "a chart follows its part's error down the generations" {
+  tab = open_album(4)
+
+  // The legs went +2, −1, −5, −10, −16, and the chart's 55 units reach to 20.
+  expect tab.attribute(css(".chart-legs .actual"), "points")
+    == "0.0,-5.5 50.0,2.8 100.0,13.8 150.0,27.5 200.0,44.0"
+  expect tab.attribute(css(".chart-legs .ideal"), "points")
+    == "0.0,0.0 50.0,0.0 100.0,0.0 150.0,-2.8 200.0,-2.8"
+  expect tab.texts(css(".chart-legs text")) == ["+20", "0", "−20"]
+  tab.type("Generation", "2")
+  expect tab.texts(css(".chart b")) == ["−5%", "0%", "+6%", "−11°", "+6%"]
+  expect tab.attribute(css(".chart-legs .marker"), "cx") == "100"
+}
+
+test "the flip book plays from the founder to the youngest, and can be stopped" {
+  tab = open_album(4)
+  tab.click("Flip through")
+  expect tab.is_visible("Mabel, generation 0")
+  wait(500ms)
+  tab.click("Stop")
+  wait(2s)
+  expect tab.is_visible("Fennel, generation 2")
+  tab.click("Flip through")
+  wait(2s)
+  expect tab.is_visible("Teasel, generation 4") and tab.is_visible("Flip through")
+}
