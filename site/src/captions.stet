@@ -4,7 +4,7 @@ import ./parts { Kind }
 import ./words
 
 // An error smaller than this goes unremarked.
-const noticeable = 8
+const noticeable = 10
 
 pub fn caption(family: Family, generation: Size) -> Text {
   if generation == 0 { return "Came from the factory only slightly wrong." }
@@ -18,12 +18,13 @@ pub fn caption(family: Family, generation: Size) -> Text {
   oddities = Kind.all.filter(kind => robot.shape.at(kind).abs() >= noticeable)
   if oddities.is_empty() { return compliments[generation % compliments.size] }
 
-  // Taking the oddities in turn keeps neighbors in the album from getting the same remark.
+  // Taking turns among the oddities, the records and the remarks keeps the album from repeating
+  // itself.
   kind = oddities[generation % oddities.size]
   is_over = robot.shape.at(kind) > 0
-  if sets_record(family, generation, kind) and generation % 3 != 0 { return record(kind, is_over) }
-  remarks = remarks_on(kind, is_over).split('|').list()
-  remarks[generation / oddities.size % remarks.size]
+  if sets_record(family, generation, kind) and generation % 3 == 1 { return record(kind, is_over) }
+  remarks = remarks_on(kind, is_over)
+  remarks[generation % remarks.size]
 }
 
 // Whether no earlier robot's part was as far out in the same direction.
@@ -52,15 +53,77 @@ table record(kind: Kind, is_over: Bool) -> Str {
   :body  | false => "The smallest head yet."
 }
 
-table remarks_on(kind: Kind, is_over: Bool) -> Str {
-  :legs  | true  => "Knows first when it's raining.|Steps over the gate.|Mostly trousers."
-  :legs  | false => "On speaking terms with the beetles.|Takes two steps to your one.|Gets lost in the lettuce."
-  :arm   | true  => "Waves from the next garden.|Can scratch anybody's back.|Passes the salt unasked."
-  :arm   | false => "Has never touched its toes.|Gives very small hugs.|Keeps its work close."
-  :ruler | true  => "Thinks everyone is rather small.|Generous to a fault.|Insists its ruler is fine."
-  :ruler | false => "Thinks everyone is enormous.|Comes up a little short.|Exaggerates every marrow."
-  :eye   | true  => "An authority on clouds.|Always looks on the bright side.|Finds the horizon suspicious."
-  :eye   | false => "Finds a lot of dropped screws.|Believes the garden is on a hill.|Shy, or possibly just crooked."
-  :body  | true  => "Has to go through the shed sideways.|A great thinker, by volume.|Mistaken for the water butt."
-  :body  | false => "Often used as a beanpole.|All neck and good intentions.|Wears a thimble for a hat."
+fn remarks_on(kind: Kind, is_over: Bool) -> List<Text> {
+  match (kind, is_over) {
+    (:legs, true) => [
+      "Knows first when it's raining.",
+      "Steps over the gate.",
+      "Mostly trousers.",
+      "Has never met its feet.",
+      "Popular with nesting birds.",
+    ]
+    (:legs, false) => [
+      "On speaking terms with the beetles.",
+      "Takes two steps to your one.",
+      "Gets lost in the lettuce.",
+      "Very hard to knock over.",
+      "Looks up to the cabbages.",
+    ]
+    (:arm, true) => [
+      "Waves from the next garden.",
+      "Can scratch anybody's back.",
+      "Passes the salt unasked.",
+      "Trips over its own elbow.",
+      "Its hand arrives a day early.",
+    ]
+    (:arm, false) => [
+      "Has never touched its toes.",
+      "Gives very small hugs.",
+      "Keeps its work close.",
+      "Points at things hopefully.",
+      "Can't reach its own switch.",
+    ]
+    (:ruler, true) => [
+      "Thinks everyone is rather small.",
+      "Generous to a fault.",
+      "Insists its ruler is fine.",
+      "Always goes the extra inch.",
+      "Measures twice, wrongly.",
+    ]
+    (:ruler, false) => [
+      "Thinks everyone is enormous.",
+      "Comes up a little short.",
+      "Exaggerates every marrow.",
+      "Thrifty with the tin.",
+      "Finds the garden vast.",
+    ]
+    (:eye, true) => [
+      "An authority on clouds.",
+      "Looks on the bright side.",
+      "Finds the horizon suspicious.",
+      "Often mistaken for proud.",
+      "Has yet to notice the lawn.",
+    ]
+    (:eye, false) => [
+      "Finds a lot of dropped screws.",
+      "Believes the garden is on a hill.",
+      "Shy, or possibly just crooked.",
+      "Knows every worm by sight.",
+      "Straightens straight pictures.",
+    ]
+    (:body, true) => [
+      "Enters the shed sideways.",
+      "A great thinker, by volume.",
+      "Mistaken for the water butt.",
+      "Gives welcome shade.",
+      "Echoes when it rains.",
+    ]
+    (:body, false) => [
+      "Often used as a beanpole.",
+      "All neck and good intentions.",
+      "Wears a thimble for a hat.",
+      "Whistles in a high wind.",
+      "Hides behind the rake.",
+    ]
+  }
 }

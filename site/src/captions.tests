@@ -11,10 +11,10 @@ fn copies_of(legs: parts.Error, wears: [parts.Wear]) -> Family {
 }
 
 test "a record has to beat every earlier robot, and a tie doesn't" {
-  family = copies_of(-20, [3, 3, 0, 4])
+  family = copies_of(-20, [3, 0, 0, 3, 0, 0, 4])
   expect caption(family, 1) == "The shortest legs yet."
-  expect caption(family, 2) == "Gets lost in the lettuce."
-  expect caption(family, 4) == "The shortest legs yet."
+  expect caption(family, 4) == "Looks up to the cabbages."
+  expect caption(family, 7) == "The shortest legs yet."
   expect caption(copies_of(20, [3]), 1) == "Steps over the gate."
 }
 

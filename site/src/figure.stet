@@ -1,8 +1,9 @@
 // How a robot looks: its paint, its proportions and the pose of its arm. Lengths are in
 // millimeters, as in reach.stet, but y runs down as it does in SVG.
 import ./family { Family, Origin, Robot }
-import ./parts { PerPart, Shape }
+import ./parts { Kind, PerPart, Shape }
 import ./reach { Point }
+import ./tracing
 
 // Every robot has its own tin of paint, which it uses on all that it makes.
 pub data Paint { hue: Int, chroma: F64 }
@@ -18,18 +19,25 @@ pub fn paint_from(origin: Origin) -> Paint {
   if origin is :built(by, _) { paint_of(by) } else { bare_steel }
 }
 
-// A part is drawn bent by the tilt of its maker's eye. That changes none of its measurements.
+// A part's bend is only for looks, and changes none of its measurements.
 pub data Figure { shape: Shape, paints: PerPart<Paint>, bends: PerPart<F64> }
 
 pub fn figure(family: Family, robot: Robot) -> Figure {
   Figure {
     shape: robot.shape,
     paints: parts.per_part(kind => paint_from(robot.origins.at(kind))),
-    bends: parts.per_part(kind => match robot.origins.at(kind) {
-      :factory => 0.0
-      :built(by, _) => F64(family.robots[by].shape.eye)
-    }),
+    bends: parts.per_part(kind => F64(bend(family, robot.origins.at(kind), kind))),
   }
+}
+
+const max_bend = 60
+
+// Each maker copies the bend of its own part and adds some of its eye's tilt, so bends build up
+// down the line until a spare starts it afresh.
+pub fn bend(family: Family, origin: Origin, kind: Kind) -> Int {
+  :built(by, _) = origin else return 0
+  tilts = tracing.descent(family, by, kind).sum(maker => Int(family.robots[maker].shape.eye))
+  (tilts / 4).clamp(-max_bend, max_bend)
 }
 
 pub fn Figure.hip_y(self) -> F64 { -F64(reach.leg_length(@shape)) }
@@ -44,11 +52,16 @@ pub fn Figure.head_scale(self) -> F64 { 1.0 + F64(@shape.body) / 140.0 }
 pub fn Figure.neck(self) -> F64 { 30.0 + 2.6 * F64(max(0, -@shape.body)) }
 pub fn Figure.chin_y(self) -> F64 { @shoulder_y() - 45.0 - @neck() }
 
-pub fn Figure.left_edge(self) -> F64 { -@girth() - 130.0 - @ruler() * 0.3 }
+pub fn Figure.left_edge(self) -> F64 {
+  -@girth() - 130.0 - @ruler() * (0.3 - min(0.0, @bends.ruler) / 150.0)
+}
 
 // To the tip of the antenna, or of the ruler if that's higher.
 pub fn Figure.height(self) -> F64 {
-  max(280.0 * @head_scale() - @chin_y(), @ruler() - 60.0 - @shoulder_y())
+  max(
+    (280.0 + @bends.body.abs() * 0.6) * @head_scale() - @chin_y(),
+    @ruler() - 60.0 - @shoulder_y(),
+  )
 }
 
 // The turn of each joint of the work arm, in degrees clockwise. Its two halves are equally long.

@@ -28,6 +28,14 @@ test "a part wears its maker's paint, and is bent by its maker's eye" {
   family = Family(PerPart { ..parts.blueprint, eye: 12 })
   child = family.child(PerPart { ..parts.per_part(_ => Origin.built(0, 0)), arm: :factory })
   drawn = figure(family, child)
-  expect (drawn.paints.legs, drawn.bends.legs) == (paint_of(0), 12.0)
+  expect (drawn.paints.legs, drawn.bends.legs) == (paint_of(0), 3.0)
   expect (drawn.paints.arm, drawn.bends.arm) == (bare_steel, 0.0)
+}
+
+test "a bend builds up from the eyes of all who handed the part down" {
+  var family = Family(PerPart { ..parts.blueprint, eye: 16 })
+  family.add_child(PerPart { ..parts.per_part(_ => Origin.built(0, 0)), arm: :factory })
+  expect family.robots[1].shape.eye == 24
+  expect bend(family, :built(1, 0), :legs) == (16 + 24) / 4
+  expect bend(family, :built(1, 0), :arm) == 24 / 4
 }

@@ -24,6 +24,8 @@
 .descent li { margin: 0; }
 .descent li + li::before { content: "→ "; color: var(--faint-ink); }
 
+.bend { display: block; margin-top: 0.4rem; color: var(--faint-ink); }
+
 .trail { max-height: 18rem; border: 1px solid var(--rule); border-radius: 0.5rem; }
 
 @media (max-width: 700px) {

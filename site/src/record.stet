@@ -5,6 +5,7 @@ import widgets/dialog
 import widgets/tabs
 import ./badges { FactoryTag, NameTag }
 import ./captions
+import ./figure
 import ./parts { Kind }
 import ./play
 import ./robot_picture { Portrait }
@@ -81,10 +82,12 @@ view Sitter(generation: Size) {
 
 view Descent(generation: Size) {
   live line = tracing.descent(play.game.shop.family, generation, @kind)
+  live origin = play.game.robot(generation).origins.at(@kind)
+  live bend = figure.bend(play.game.shop.family, @origin, @kind)
 
   <p class="maker">
     "Made by "
-    match play.game.robot(generation).origins.at(@kind) {
+    match @origin {
       :factory => <FactoryTag/>
       :built(by, wear) => { <NameTag robot={by}/> ", whose wear was {wear}" }
     }
@@ -96,6 +99,11 @@ view Descent(generation: Size) {
       <li><NameTag robot={owner}/> " {signed(play.game.robot(owner).shape.at(@kind))}"</li>
     }
   </ol>
+  if @bend != 0 {
+    <small class="bend">
+      "Its makers' crooked eyes have also bent it by {@bend.abs()}°, which only changes its looks."
+    </small>
+  }
 }
 
 view Trail(generation: Size) {

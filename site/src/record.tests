@@ -20,6 +20,7 @@ test "each part shows its one maker, and the line that it came down" {
   expect tab.texts(css(".part-tab b")) == ["−5%", "−7%", "+6%", "0°", "+6%"]
   expect tab.texts(css(".maker")) == ["Made by Parsnip, whose wear was 3"]
   expect tab.texts(css(".descent li")) == ["Factory", "Mabel +2", "Parsnip −1", "Fennel −5"]
+  expect tab.has_text(css(".bend"), "bent it by 2°")
   choose_part(tab, "Work arm")
   expect tab.texts(css(".maker")) == ["Made by Mabel, whose wear was 7"]
   expect tab.texts(css(".descent li")) == ["Factory", "Mabel −3", "Fennel −7"]

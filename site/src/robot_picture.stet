@@ -47,7 +47,9 @@ view Tube(path: Str) {
 
 view Leg(robot: Figure, side: F64) {
   live x = robot.girth() * (side * 0.24 - 0.5)
-  live knee = @x + robot.bends.legs * (if robot.bends.legs > 0.0 { side } else { 1.0 }) * 2.2
+
+  // Legs that are bent one way are bowed, and the other way they crouch.
+  live knee = @x + robot.bends.legs * (if robot.bends.legs > 0.0 { side } else { 1.0 }) * 3.2
 
   <Painted class="legs" paint={robot.paints.legs}>
     <Tube path="M {@x} {robot.hip_y()} L {@knee} {robot.hip_y() / 2.0 - 10.0} L {@x} -24"/>
@@ -62,7 +64,7 @@ view Body(robot: Figure) {
 
   <Painted class="body" paint={robot.paints.body}>
     <Tube path="M {@middle} {@top} V {robot.chin_y()}"/>
-    <g transform="rotate({robot.bends.body / 4.0} {@middle} {robot.shoulder_y()})">
+    <g transform="rotate({robot.bends.body / 3.0} {@middle} {robot.shoulder_y()})">
       <rect
         class="painted"
         x={-robot.girth()}
@@ -87,9 +89,10 @@ const mouths: List<Text> = [
 
 view Head(robot: Figure, mood: Mood) {
   live tilt = F64(robot.shape.eye)
-  live curl = robot.bends.body * 1.6
+  live curl = robot.bends.body * 2.2
+  live squint = robot.bends.eye / 150.0
 
-  <g transform="translate({-robot.girth() / 2.0} {robot.chin_y()}) rotate({-@tilt / 2.0}) scale({robot.head_scale()})">
+  <g transform="translate({-robot.girth() / 2.0} {robot.chin_y()}) rotate({-@tilt / 2.0}) scale({robot.head_scale()}) skewX({robot.bends.body / 2.6})">
     <Painted paint={robot.paints.body}>
       <path class="line" d="M -20 -170 q {-@curl} -40 {@curl} -62"/>
       <path class="leaf" d="M {@curl - 20.0} -232 q -8 -46 52 -44 q 4 46 -52 44"/>
@@ -101,7 +104,7 @@ view Head(robot: Figure, mood: Mood) {
     <Painted
       class="eye"
       paint={robot.paints.eye}
-      transform="translate({22.0 + @tilt * 0.6} {-112.0 - @tilt.abs() * 0.5}) rotate({-@tilt})"
+      transform="translate({22.0 + @tilt * 0.6} {-112.0 - @tilt.abs() * 0.5}) rotate({-@tilt}) scale({1.0 + @squint} {1.0 - @squint})"
     >
       <circle class="painted" r="62"/>
       if mood == :asleep {
@@ -128,7 +131,7 @@ view RulerArm(robot: Figure) {
     transform="translate({-robot.girth()} {robot.shoulder_y()})"
   >
     <Tube path="M 10 10 L -72 70"/>
-    <g transform="translate(-72 70) rotate({-14.0 + robot.bends.ruler / 8.0})">
+    <g transform="translate(-72 70) rotate(-14) skewX({-robot.bends.ruler / 2.6})">
       <rect class="painted" x="-28" y={-robot.ruler()} width="56" height={robot.ruler()} rx="6"/>
       <path class="marks" d={"M -28 0" + " m 0 {-@step} h 24 m -24 0".repeat(9)}/>
       <circle class="plate" r="24"/>
@@ -141,10 +144,10 @@ view WorkArm(robot: Figure, pose: Pose) {
 
   <Painted class="arm" paint={robot.paints.arm} transform="translate(0 {robot.shoulder_y()})">
     <g class="upper-arm" transform="rotate({pose.shoulder})">
-      <Tube path="M 0 0 q {@half / 2.0} {robot.bends.arm} {@half} 0"/>
+      <Tube path="M 0 0 q {@half / 2.0} {robot.bends.arm * 2.4} {@half} 0"/>
       <g transform="translate({@half} 0)">
         <g class="forearm" transform="rotate({pose.elbow})">
-          <Tube path="M 0 0 q {@half / 2.0} {-robot.bends.arm} {@half - 34.0} 0"/>
+          <Tube path="M 0 0 q {@half / 2.0} {-robot.bends.arm * 2.4} {@half - 34.0} 0"/>
           <Tube path="M {@half + 8.0} -34 a 35 35 0 1 0 0 68"/>
           <circle class="plate" r="20"/>
         </g>
