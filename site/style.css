@@ -31,6 +31,7 @@ dialog { border: 2px solid var(--ink); border-radius: 1rem; background: var(--sh
 .masthead { display: flex; flex-wrap: wrap; align-items: center; gap: 0.4rem 1.4rem; }
 .masthead h1 { margin: 0 auto 0 0; font-size: 1.6rem; }
 
+.tools { display: flex; }
 .masthead [role="tablist"] { border: 0; }
 
 .play {

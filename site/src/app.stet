@@ -1,6 +1,9 @@
+import icons { Icon }
+import widgets/dialog
 import widgets/tabs
 import widgets/tooltips
 import ./album { Album }
+import ./ending { Ending }
 import ./helpers { Helpers }
 import ./nursery { Nursery }
 import ./planner { Planner }
@@ -30,17 +33,48 @@ view Page() {
       >
         view label(tab) { {tab.label} }
       </tabs.Tabs>
+      <Tools/>
     </header>
     <main>
       <tabs.Panel id="screens">
         match @screen {
+          :workshop if play.game.is_over() => <Ending on.open_album={@screen = :album}/>
           :workshop => <Workshop/>
           :album => <Album/>
         }
       </tabs.Panel>
     </main>
     <RecordDialog/>
+    <dialog.ConfirmDialog/>
     <tooltips.Tooltips/>
+  </div>
+}
+
+// The workshop is where an undone move shows, so this goes there.
+fn undo() {
+  @screen = :workshop
+  play.undo()
+}
+
+view Tools() {
+  <div class="tools">
+    <button
+      class="icon ghost"
+      aria-label="Undo"
+      data-tip="Undo"
+      disabled={not play.can_undo}
+      on.click={undo()}
+    >
+      <Icon name={icons.undo_2}/>
+    </button>
+    <button
+      class="icon ghost"
+      aria-label="New family"
+      data-tip="New family"
+      on.click={play.start_over()}
+    >
+      <Icon name={icons.sprout}/>
+    </button>
   </div>
 }
 

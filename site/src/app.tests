@@ -1,5 +1,66 @@
-import test_tabs { css, open_tab }
+import test_tabs { css, open_blank_tab, open_tab }
+import ./visit { go_on, open_game }
 
-test "a first visit starts a family" with test_tabs {
-  expect open_tab("/").texts(css(".bench .name-tag")) == ["Mabel", "Factory"]
+with test_tabs
+
+test "a first visit starts a family, which is the same after a reload" {
+  tab = open_tab("/")
+  expect tab.texts(css(".bench .name-tag")) == ["Mabel", "Factory"] and tab.is_disabled("Undo")
+  go_on(tab)
+  before = tab.screen()
+  tab.reload()
+  expect tab.screen() == before
+}
+
+test "Undo takes back a child, and returns its spare and its plan" {
+  tab = open_game()
+  tab.click("Eye by the factory")
+  go_on(tab)
+  go_on(tab)
+  tab.click("Legs by Mabel")
+  tab.click("Undo")
+  expect tab.is_visible("Meet Parsnip")
+  tab.click("Undo")
+  expect tab.is_checked("Eye by the factory") and tab.is_checked("Legs by Mabel")
+  tab.click("Eye by Mabel")
+  expect tab.is_visible("5 spares left") and tab.is_disabled("Undo")
+}
+
+test "starting over asks first" {
+  tab = open_game(3)
+  tab.click("New family")
+  tab.press("escape")
+  expect tab.is_visible("Generation 4 of 50")
+  tab.click("Legs by Mabel")
+  tab.click("New family")
+  tab.click("Start over")
+  expect tab.is_visible("Generation 1 of 50") and tab.is_checked("Legs by Mabel")
+}
+
+test "a second tab follows the first, and drops a plan or a record that no longer fits" {
+  first = open_game(3)
+  second = open_tab("/")
+  second.click("Legs by Dot")
+  second.click("Eye by Mabel")
+  second.click("Dot's record")
+  expect second.count(css("dialog[open]")) == 1
+  first.click("Undo")
+  first.click("Undo")
+  expect second.is_visible("Planning Dot") and second.count(css("dialog[open]")) == 0
+  expect second.is_checked("Eye by Fennel")
+  go_on(first)
+  expect second.is_visible("Meet Dot") and second.count(css("dialog[open]")) == 0
+}
+
+test "a save that breaks the rules is set aside" {
+  tab = open_blank_tab()
+  tab.store(:local, "family", `{"seed":0,"moves":["finish"]}`)
+  tab.visit("/")
+  go_on(tab)
+  expect tab.is_visible("Generation 1 of 50") and tab.count(css(".scene.done")) == 3
+}
+
+test "no run of clicks makes the page panic" {
+  set_time_limit(120s)
+  open_game(each(0, 5)).run_random_steps(60)
 }

@@ -1,5 +1,6 @@
 // The game that's being played. It's saved in the browser after every move.
 import storage
+import widgets/dialog
 import ./diary { Diary }
 import ./family { Robot }
 import ./figure { Figure }
@@ -24,7 +25,13 @@ live saved = storage.slot(
 pub live game = @saved.value.replay() else panic("a diary holds only moves that were allowed")
 pub live names = words.names(@game.seed)
 pub live is_planning = @game.phase == :workshop
-pub live plan = @draft else @game.shop.parents_plan()
+pub live can_undo = not @saved.value.moves.is_empty()
+
+pub live plan = if @draft is some(draft) and @game.shop.objection(draft) is none {
+  draft
+} else {
+  @game.shop.parents_plan()
+}
 
 // The current generation's robot, as it is or as it would be.
 pub live child = if @is_planning {
@@ -68,4 +75,33 @@ pub action go_on() {
 
   make(if @is_planning { :build(@plan) } else { :finish })
   await sleep(400ms)
+}
+
+// Takes back the last move. If that built a child, its plan is put back on the bench.
+pub fn undo() {
+  undone = @saved.change(it => it.moves.pop())
+  @draft = if undone is some(:build(plan)) { plan } else { none }
+}
+
+pub fn rewind_to(generation: Int) {
+  @draft = none
+  @saved.change(it => it.rewind_to(generation))
+}
+
+pub action start_over() {
+  skip if running
+
+  if @can_undo {
+    detail = "This family and its album will be gone for good."
+    is_sure = await dialog.confirm(
+      "Start a new family?",
+      detail: detail,
+      accept: "Start over",
+      is_destructive: true,
+    )
+    if not is_sure { return }
+  }
+
+  @draft = none
+  @saved.set(Diary { seed: any_seed() })
 }

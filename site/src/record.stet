@@ -17,8 +17,14 @@ var kind = Kind.legs
 
 pub fn open(generation: Size, part: Kind = :legs) { (@shown, @kind) = (generation, part) }
 
+// Another tab may take back the robot that's being shown.
+task close_if_unbuilt {
+  restart on play.game.youngest()
+
+  if @shown is some(generation) and generation > play.game.youngest() { @shown = none }
+}
+
 pub view RecordDialog() {
-  // Another tab may have taken back the robot that's being shown.
   if @shown is some(generation) and generation <= play.game.youngest() {
     <dialog.Dialog
       class="record"

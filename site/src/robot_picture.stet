@@ -52,7 +52,7 @@ view Leg(robot: Figure, side: F64) {
   live knee = @x + robot.bends.legs * (if robot.bends.legs > 0.0 { side } else { 1.0 }) * 3.2
 
   <Painted class="legs" paint={robot.paints.legs}>
-    <Tube path="M {@x} {robot.hip_y()} L {@knee} {robot.hip_y() / 2.0 - 10.0} L {@x} -24"/>
+    <Tube path="M {@x} {robot.hip_y() - 50.0} v 50 L {@knee} {robot.hip_y() / 2.0 - 10.0} L {@x} -24"/>
     <circle class="painted" cx={@knee} cy={robot.hip_y() / 2.0 - 10.0} r="22"/>
     <path class="painted" d="M {@x - 32.0} 0 v -16 q 0 -26 32 -26 q 50 0 52 42 z"/>
   </Painted>

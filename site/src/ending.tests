@@ -1,0 +1,36 @@
+import test_tabs { css }
+import ./visit { go_on, open_game }
+
+with test_tabs
+
+// The first four children do all three chores, the fifth does one, and the next two do none.
+test "a neglected line is warned, ends, and can be tried again" {
+  tab = open_game(6)
+  go_on(tab)
+  expect tab.is_visible("The last bloom will wilt, and the line will end here.")
+  tab.click("Close the garden gate")
+  expect tab.is_visible("The garden has gone to seed") and tab.count(css(".group .robot")) == 8
+  expect tab.texts(css(".stats dd")) == ["13 of 21", "0", "1", "0 of 5"]
+  tab.click("Try again from generation 2")
+  expect tab.is_visible("Planning Fennel") and tab.count(css(".bloom.open")) == 6
+}
+
+test "the fiftieth generation wins the game" {
+  tab = open_game(49, :breeder)
+  go_on(tab)
+  tab.click("Close the garden gate")
+  expect tab.is_visible("Fifty generations, and still useful")
+  expect tab.count(css(".group .robot")) == 51
+  tab.click("Open the album")
+  expect tab.count(css(".photo")) == 51
+}
+
+test "the ending counts an elder's help and a spare" {
+  tab = open_game(3)
+  tab.click("Rest Parsnip")
+  tab.click("Body by the factory")
+  for _ in 0..3 { go_on(tab) }
+  tab.click("Pick the tomato: ask Parsnip")
+  while not tab.is_visible("The garden has gone to seed") { go_on(tab) }
+  expect tab.texts(css(".stats dd")) == ["13 of 21", "1", "1", "1 of 5"]
+}
