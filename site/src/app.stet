@@ -9,12 +9,14 @@ import ./nursery { Nursery }
 import ./planner { Planner }
 import ./play
 import ./record { RecordDialog }
+import ./register { Register }
 import ./scenes { Scenes }
 import ./standing { Standing }
 
 table Screen | label: Str {
   workshop   | "Workshop"
   album      | "Album"
+  register   | "Register"
 }
 
 var screen = Screen.workshop
@@ -41,6 +43,7 @@ view Page() {
           :workshop if play.game.is_over() => <Ending on.open_album={@screen = :album}/>
           :workshop => <Workshop/>
           :album => <Album/>
+          :register => <Register/>
         }
       </tabs.Panel>
     </main>
