@@ -1,9 +1,11 @@
 import icons { Icon }
 import widgets/dialog
+import widgets/shortcuts { Command }
 import widgets/tabs
 import widgets/tooltips
 import ./album { Album }
 import ./ending { Ending }
+import ./guide { Help }
 import ./helpers { Helpers }
 import ./nursery { Nursery }
 import ./planner { Planner }
@@ -19,10 +21,35 @@ table Screen | label: Str {
   register   | "Register"
 }
 
+type Action = go_on | undo | help
+
+const commands: List<Command<Action>> = [
+  Command { id: :go_on, label: "Build, or go to the next generation", keys: "b" },
+  Command { id: :undo, label: "Undo", keys: "u" },
+  Command { id: :help, label: "How to play", keys: "?" },
+]
+
 var screen = Screen.workshop
+var shows_help = false
+var listener = shortcuts.Listener()
+
+fn perform(chosen: Action) {
+  match chosen {
+    :go_on => if @screen == :workshop { play.go_on() }
+    :help => @shows_help = true
+    :undo => {
+      // The workshop is where an undone move shows.
+      @screen = :workshop
+      play.undo()
+    }
+  }
+}
 
 view Page() {
-  <div class="page light">
+  <div
+    class="page light"
+    on.keydown={if @listener.press(event, commands) is some(chosen) { perform(chosen) }}
+  >
     <header class="masthead">
       <h1>"The Robot's Slightly Worse Child"</h1>
       <Standing/>
@@ -47,38 +74,27 @@ view Page() {
         }
       </tabs.Panel>
     </main>
+    if @shows_help {
+      <Help commands={commands} on.close={@shows_help = false}/>
+    }
     <RecordDialog/>
     <dialog.ConfirmDialog/>
     <tooltips.Tooltips/>
   </div>
 }
 
-// The workshop is where an undone move shows, so this goes there.
-fn undo() {
-  @screen = :workshop
-  play.undo()
-}
-
 view Tools() {
   <div class="tools">
-    <button
-      class="icon ghost"
-      aria-label="Undo"
-      data-tip="Undo"
-      disabled={not play.can_undo}
-      on.click={undo()}
-    >
+    <Tool label="Undo" disabled={not play.can_undo} on.click={perform(:undo)}>
       <Icon name={icons.undo_2}/>
-    </button>
-    <button
-      class="icon ghost"
-      aria-label="New family"
-      data-tip="New family"
-      on.click={play.start_over()}
-    >
-      <Icon name={icons.sprout}/>
-    </button>
+    </Tool>
+    <Tool label="New family" on.click={play.start_over()}><Icon name={icons.sprout}/></Tool>
+    <Tool label="How to play" on.click={perform(:help)}><Icon name={icons.circle_help}/></Tool>
   </div>
+}
+
+view Tool(label: Str, children: view(), ...button) {
+  <button class="icon ghost" aria-label={label} data-tip={label} ...>children()</button>
 }
 
 view Workshop() {

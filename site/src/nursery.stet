@@ -1,6 +1,7 @@
 // The current generation's robot, and the button that moves the game on.
 import ./captions
 import ./garden { last_generation }
+import ./guide { Advice }
 import ./parts
 import ./play
 import ./record
@@ -29,6 +30,7 @@ pub view Nursery() {
         </button>
       }
     </div>
+    if play.is_planning { <Advice/> }
     <button class="primary go-on" on.click={play.go_on()}>
       if play.is_planning {
         "Build {play.childs_name}"

@@ -69,8 +69,9 @@ pub view Register() {
 view Part(generation: Size, kind: Kind) {
   <span class="part">
     <span class="error">{words.measurement(kind, play.game.robot(generation).shape.at(kind))}</span>
+    " "
     <small>
-      " by "
+      "by "
       if tracing.maker_of(play.game.shop.family, generation, kind) is some(maker) {
         <NameTag robot={maker}/>
       } else {

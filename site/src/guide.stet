@@ -1,0 +1,80 @@
+// What the page says to teach the game: a tip for each early generation, and the rules in full.
+import widgets/dialog
+import widgets/shortcuts
+import ./game { helping_wear, max_blooms }
+import ./garden
+import ./parts { max_wear }
+import ./play
+import ./workshop { bench_size, starting_spares }
+
+// Chapters are announced this many generations ahead, since a family is slow to change course.
+const notice = 4
+
+fn advice(generation: Int) -> (Text, Text) {
+  founder = play.names[0]
+  chapter = garden.chapter_of(generation)
+  coming = garden.chapter_of(generation + notice)
+  match generation {
+    1 => (
+      "{founder} is wearing out",
+      "It will measure itself and build a child, faults and all. Keep the family able to do its three chores for fifty generations.",
+    )
+    2 => (
+      "Choose the makers",
+      "Any ancestor on the bench can make a part, but each part adds to its wear. Try resting {founder} now, to build well next time.",
+    )
+    3 => (
+      "Mind the ruler and the eye",
+      "The child will measure with them, so their errors snowball. A slightly long ruler makes up for worn joints.",
+    )
+    4 => (
+      "Stay inside the ring",
+      "A hand reaches only the pale ring. The dots beside each limb count the chores that it would reach.",
+    )
+    _ if coming != chapter => ("Coming soon: {coming.title}", garden.forecast(coming))
+    else => (chapter.title, garden.forecast(chapter))
+  }
+}
+
+pub view Advice() {
+  live (title, text) = advice(play.game.generation())
+
+  <p class="advice"><b>{@title}</b> <span>{@text}</span></p>
+}
+
+pub view Help<T: Copy + Equal + Owned>(commands: [shortcuts.Command<T>], on.close) {
+  <dialog.Dialog class="help" aria-label="How to play" on.close={on.close()}>
+    <h2 tabindex="-1" autofocus>"How to play"</h2>
+    <p>
+      "Each generation, choose who makes each of a new robot's five parts. Then it tries three chores. Last for fifty generations, and you've won."
+    </p>
+    <h3>"Where errors come from"</h3>
+    <p>"Nothing is left to chance. A part's error is the sum of four things about its maker."</p>
+    <ul>
+      <li><b>"Copied. "</b>"The maker measures its own part, and copies that part's error."</li>
+      <li><b>"Ruler. "</b>"Half of its ruler arm's error is added to everything."</li>
+      <li>
+        <b>"Eye. "</b>
+        "Half of its eye's tilt is added to legs and eyes, and taken from arms and bodies."
+      </li>
+      <li><b>"Wear. "</b>"Each notch of wear takes one off."</li>
+    </ul>
+    <p>
+      "The workbench trims any error to {parts.max_error}. When large errors cancel exactly, that's a happy accident ★, and it goes in the album."
+    </p>
+    <h3>"Wear, rest and spares"</h3>
+    <p>
+      "The last {bench_size} robots can build. Each part or chore adds a notch of wear, and nobody works past {max_wear}. One robot a generation can rest, which takes all its wear away. You have {starting_spares} perfect spares for the whole game."
+    </p>
+    <h3>"Chores and blooms"</h3>
+    <p>
+      "A robot accepts a chore only if the work lies in the ring that its hand can reach. An elder can take one over, for {helping_wear} notches of wear. Each chore left undone wilts one of your {max_blooms} blooms, and a child who does all three alone brings one back."
+    </p>
+    <p>
+      "The garden changes as the years go by, and a perfect robot won't suit it for long. Breed the faults that you need."
+    </p>
+    <h3 class="wide-only">"Keys"</h3>
+    <shortcuts.Sheet class="wide-only" commands={commands}/>
+    <button class="primary" on.click={on.close()}>"Back to the robots"</button>
+  </dialog.Dialog>
+}

@@ -1,0 +1,38 @@
+import test_tabs { css, wait }
+import ./visit { open_game }
+
+with test_tabs
+
+test "the advice starts with the story, and then announces each chapter ahead of time" {
+  expect open_game().texts(css(".advice b")) == ["Mabel is wearing out"]
+  expect open_game(5, :breeder).texts(css(".advice b")) == ["The Kitchen Beds"]
+  expect open_game(6, :breeder).texts(css(".advice b")) == ["Coming soon: The Orchard"]
+  expect open_game(49, :breeder).texts(css(".advice b")) == ["The Night Garden"]
+}
+
+test "the keys do what the help says, but not from behind a dialog or the album" {
+  tab = open_game()
+  tab.press("?")
+  expect tab.is_visible("Where errors come from")
+  tab.press("b")
+  tab.click("Back to the robots")
+  tab.click("Album")
+  tab.press("b")
+  tab.click("Workshop")
+  expect tab.is_visible("Planning Parsnip")
+  tab.click("Eye by the factory")
+  tab.press("b")
+  expect tab.is_visible("Meet Parsnip")
+  wait(1s)
+  tab.press("u")
+  expect tab.is_visible("Planning Parsnip")
+}
+
+test "every screen fits a phone" {
+  tab = open_game(12, :breeder)
+  tab.resize(360, 740)
+  for target in ["Build Chive", "Album", "Register", "Workshop"] {
+    expect not tab.overflows_horizontally(css("html"))
+    tab.click(target)
+  }
+}
