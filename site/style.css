@@ -58,11 +58,13 @@ dialog { border: 2px solid var(--ink); border-radius: 1rem; background: var(--sh
 .board-label small { color: var(--faint-ink); font-size: 0.75rem; }
 
 @media (max-width: 1100px) {
+  .tools { margin-inline-start: auto; }
   .play { grid-template: "nursery" "scenes" "board" / minmax(0, 1fr); padding-bottom: 4rem; }
 }
 
 @media (max-width: 820px) {
   .page { padding-inline: 0.5rem; }
+  .masthead h1 { font-size: clamp(1.2rem, 6vw, 1.6rem); }
   .board { padding-inline: 0.5rem; }
   .board-row { grid-template-columns: repeat(var(--makers), minmax(0, 1fr)); gap: 3px; }
   .board-label, .board-end { grid-column: 1 / -1; }

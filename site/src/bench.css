@@ -10,7 +10,7 @@
 .faults span { display: inline-flex; align-items: center; gap: 1px; }
 .faults :global(svg) { width: 0.7rem; height: 0.7rem; }
 
-.wear { display: flex; gap: 1px; width: min(100%, 4.6rem); }
+.wear { display: flex; gap: 1px; width: min(85%, 4.6rem); }
 .wear i { flex: 1; height: 8px; border-radius: 2px; background: var(--rule); }
 .wear .worn { background: var(--rust); }
 .wear .coming { background: repeating-linear-gradient(45deg, #dd8a5c 0 2px, #f7dcc3 2px 4px); }
@@ -23,9 +23,12 @@
 .crate { fill: #dcb47c; stroke: var(--ink); stroke-width: 1.5; stroke-linejoin: round; }
 .cog { fill: #d5dade; stroke: #7d868e; stroke-width: 5; stroke-dasharray: 4 3.85; paint-order: stroke; }
 
+@media (max-width: 1260px) {
+  .faults { flex-direction: column; }
+}
+
 @media (max-width: 640px) {
   .ancestor { font-size: 0.66rem; }
   .ancestor small, .rest { font-size: 0.66rem; }
   .rest { padding: 0 0.3rem; }
-  .faults { flex-direction: column; }
 }

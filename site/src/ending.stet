@@ -6,14 +6,15 @@ import ./robot_picture { Robot }
 import ./scenery { Backdrop }
 import ./workshop { starting_spares }
 
-// A wilted garden can be tried again from this many generations earlier.
-const retry_generations = 5
+// Trouble starts well before it shows, so a retry goes back at least this far, to a chapter's
+// start.
+const least_rewind = 5
 
 pub view Ending(on.open_album) {
   live last = play.game.youngest()
   live family = play.game.shop.family
   live is_won = play.game.phase == :flourished
-  live retry_from = max(1, @last - retry_generations)
+  live retry_from = garden.chapter_of(@last - least_rewind).first_generation()
 
   <section class="ending">
     <GroupPhoto/>

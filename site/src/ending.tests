@@ -11,8 +11,15 @@ test "a neglected line is warned, ends, and can be tried again" {
   tab.click("Close the garden gate")
   expect tab.is_visible("The garden has gone to seed") and tab.count(css(".group .robot")) == 8
   expect tab.texts(css(".stats dd")) == ["13 of 21", "0", "1", "0 of 5"]
-  tab.click("Try again from generation 2")
-  expect tab.is_visible("Planning Fennel") and tab.count(css(".bloom.open")) == 6
+  tab.click("Try again from generation 1")
+  expect tab.is_visible("Planning Parsnip") and tab.count(css(".bloom.open")) == 6
+}
+
+test "a retry goes back to the start of a chapter" {
+  tab = open_game(50, :perfectionist)
+  expect tab.is_visible("The garden has gone to seed") and tab.is_visible("Generation 20 of 50")
+  tab.click("Try again from generation 11")
+  expect tab.is_visible("Generation 11 of 50") and tab.is_visible("Planning Bolt")
 }
 
 test "the fiftieth generation wins the game" {

@@ -9,7 +9,7 @@
   background: var(--sheet);
 }
 
-.stand { border-radius: 0.6rem; background: linear-gradient(#fdf0c8 93%, #b9d58b 93%); overflow: hidden; }
+.stand { position: relative; border-radius: 0.6rem; background: linear-gradient(#fdf0c8 93%, #b9d58b 93%); overflow: hidden; }
 
 /* A child that's only planned stands on graph paper. */
 .on-paper {
@@ -24,12 +24,13 @@
 .about p { margin: 0; }
 .about .link { justify-self: start; }
 .caption { font-family: var(--font-heading); font-size: 1.25em; font-style: italic; }
-.happy { padding: 0.3rem 0.55rem; border-radius: 0.5rem; background: #fdeeb5; font-weight: 700; }
-.go-on { min-height: 3rem; margin-top: auto; font-size: 1.1rem; }
+.happy { position: absolute; inset: 0 0 auto; margin: 0; padding: 0.25rem 0.4rem; background: #fdeeb5; font-size: 0.85rem; font-weight: 700; line-height: 1.2; text-align: center; }
+.go-on { position: sticky; bottom: 0.5rem; min-height: 3rem; margin-top: auto; font-size: 1.1rem; }
 
 @media (max-width: 1100px) {
   .nursery { display: grid; grid-template-columns: minmax(0, 8.5rem) 1fr; align-items: center; }
   .about { font-size: 0.82rem; }
   .about h2 { font-size: 1.2rem; }
+  .happy { font-size: 0.7rem; }
   .go-on { position: fixed; inset: auto 0.75rem 0.75rem; z-index: 3; max-width: 24rem; margin-inline: auto; box-shadow: 0 3px 12px #33291f66; }
 }

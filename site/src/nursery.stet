@@ -14,14 +14,14 @@ pub view Nursery() {
   <aside class="nursery">
     <div class="stand" class.on-paper={play.is_planning}>
       <Portrait robot={play.figure_of(play.child)} label={play.childs_name}/>
+      if not @happy.is_empty() {
+        <p class="happy">"★ Errors cancel in its {words.part_list(@happy)}!"</p>
+      }
     </div>
     <div class="about">
       <h2>
         if play.is_planning { "Planning {play.childs_name}" } else { "Meet {play.childs_name}" }
       </h2>
-      if not @happy.is_empty() {
-        <p class="happy">"★ Errors cancel in its {words.part_list(@happy)}!"</p>
-      }
       if play.game.generation() < last_generation { <Outlook/> }
       if not play.is_planning {
         <p class="caption">{captions.caption(play.game.shop.family, play.game.youngest())}</p>

@@ -31,8 +31,12 @@
 .breakdown dd { margin: 0; font-size: 0.85rem; }
 .spare { margin: 0; color: var(--faint-ink); font-size: 0.8rem; text-align: center; }
 
+@media (max-width: 1260px) {
+  .choice { flex-direction: column; gap: 1px; line-height: 1.15; }
+}
+
 @media (max-width: 640px) {
-  .choice { flex-direction: column; height: 2.75rem; font-size: 0.82rem; }
+  .choice { height: 2.75rem; font-size: 0.82rem; }
 }
 
 @media (max-width: 820px) {

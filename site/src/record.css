@@ -29,7 +29,7 @@
 .trail { max-height: 18rem; border: 1px solid var(--rule); border-radius: 0.5rem; }
 
 @media (max-width: 700px) {
-  .record { grid-template-columns: minmax(0, 1fr); align-content: start; gap: 0.5rem; padding: 0.8rem; }
+  .record { grid-template-columns: minmax(0, 1fr); align-content: start; gap: 0.5rem; height: calc(100dvh - 1rem); padding: 0.8rem; }
   .photo { width: 9rem; }
   .sitter p { min-height: 0; }
   .parts :global([role="tablist"]) { gap: 0; justify-content: space-between; }
