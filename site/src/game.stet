@@ -96,6 +96,9 @@ pub fn Game.play(edit self, move: Move) {
 fn Game.build(edit self, plan: Plan) {
   claim succeeds == (old @phase == :workshop and workshop.is_allowed(old @shop, plan))
 
+  // The child that's built is the one that the workshop showed.
+  claim if succeeds { @robot(@youngest()) == (old @shop).preview(plan) }
+
   // The child never turns down a chore that it can reach.
   claim if succeeds {
     every level: Level {
