@@ -24,6 +24,7 @@ test "an elder who's asked does the chore, and is worn by it" {
   expect tab.texts(css(".tally")) == ["2 blooms will wilt for want of care."]
   tab.click("Pick the tomato: ask Parsnip")
   expect tab.texts(css(".scene-near .verdict")) == ["Done by Parsnip"]
+  expect tab.attribute(css(".scene-near .arm"), "transform") == "translate(0 -457)"
   expect tab.texts(css(".settled")) == ["Done by Thistle", "Done by Parsnip"]
   expect tab.attribute(css(`[data-generation="1"] .wear`), "aria-label") == "Wear 3 of 8"
   expect tab.texts(css(".tally")) == ["1 bloom will wilt for want of care."]
@@ -31,6 +32,8 @@ test "an elder who's asked does the chore, and is worn by it" {
   go_on(tab)
   expect blooms(tab) == "5 of 6 blooms" and tab.count(css(".bloom.open")) == 5
   expect tab.texts(css(".generation span")) == ["Generation 6 of 50"]
+  tab.click("Register")
+  expect tab.texts(css("tbody td:last-child")) == ["1", "3", "3", "3", "4", "0"]
 }
 
 test "a sound child wins back one bloom" {

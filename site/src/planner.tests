@@ -81,3 +81,29 @@ test "a double click on Build builds one child, and doesn't skip the garden" {
   tab.reload()
   expect tab.is_visible("Meet Parsnip")
 }
+
+test "a part that's too big for the workbench shows what was trimmed" {
+  tab = open_game(6)
+  expect tab.texts(css(".part-ruler dd")) == ["+70", "+35", "+10", "0", "−35"]
+  expect tab.texts(css(".part-ruler .choice:has(:checked) .error")) == ["+80%"]
+}
+
+test "the wear meter has a notch for what's worn, what's coming and what a rest will mend" {
+  tab = open_game(1)
+  tab.click("Rest Mabel")
+  notches = [".worn", ".coming", ".going"]
+  expect notches.map(notch => tab.count(css(`[data-generation="0"] ` + notch))) == [7, 0, 7]
+  expect notches.map(notch => tab.count(css(`[data-generation="1"] ` + notch))) == [3, 5, 0]
+}
+
+test "each part of the child is drawn in its maker's paint" {
+  tab = open_game(1)
+  tab.click("Legs by Mabel")
+  tab.click("Eye by the factory")
+  paints = [("legs", "0.13 35"), ("eye", "0.015 240"), ("arm", "0.13 172"), ("body", "0.13 172")]
+  for (part, paint) in paints {
+    expect tab.count(css(`.stand .` + part + `[style*="` + paint + `"]`))
+      == tab.count(css(".stand .{part}"))
+    expect tab.count(css(".stand .{part}")) > 0
+  }
+}

@@ -24,6 +24,14 @@ test "the ring and the work are drawn where the rules have them" {
   expect tab.attribute(css(".scene-low .band"), "stroke-width") == "213"
   expect tab.attribute(css(".scene-low .upper-arm > g"), "transform") == "translate(266 0)"
   expect tab.attribute(css(".scene-low .work"), "transform") == "translate(217 -205)"
+
+  // The strawberry is 41.9° below the shoulder, and the arm is folded as far as it goes.
+  expect (tab.attribute(css(".scene-low .upper-arm"), "transform") else "").starts_with(
+    "rotate(-11.2"
+  )
+  expect (tab.attribute(css(".scene-low .forearm"), "transform") else "").starts_with(
+    "rotate(106.3"
+  )
 }
 
 test "each chapter has its own chores" {
