@@ -46,6 +46,30 @@ test "an error can be followed, a branch at a time, back to the factory" {
   ]
 }
 
+// In this line each robot is built by its parent: Teasel, Thistle, Crank and then Bramble.
+test "a late robot's trail leads to the right part of each older maker, and shows a trim" {
+  tab = open_game(6)
+  go_on(tab)
+  tab.click("Trace its errors")
+  tab.click(css("[role=treeitem]", showing: "measured with Crank's ruler arm"))
+  tab.click(css("[role=treeitem]", showing: "judged by Thistle's eye"))
+  expect tab.texts(role(:treeitem)) == [
+    "−15 copied from Crank's legs (−15%)",
+    "+35 measured with Crank's ruler arm (+70%)",
+    "+39 copied from Thistle's ruler arm (+39%)",
+    "+19 measured with Thistle's ruler arm (+39%)",
+    "+13 judged by Thistle's eye (−26°)",
+    "−22 copied from Teasel's eye (−22°)",
+    "+10 measured with Teasel's ruler arm (+21%)",
+    "−11 judged by Teasel's eye (−22°)",
+    "−3 from Teasel's worn joints",
+    "−1 from Thistle's worn joints",
+    "−10 judged by Crank's eye (−21°)",
+  ]
+  choose_part(tab, "Ruler arm")
+  expect tab.texts(role(:treeitem)).last() == "−35 trimmed to fit the workbench"
+}
+
 test "Older and Younger stop at the ends of the family, and Escape closes the record" {
   tab = fennels_record()
   expect tab.is_disabled("Younger")

@@ -15,11 +15,37 @@ pub data Share { source: Source, amount: Int }
 
 // The older part that a share came from, whose own error can be traced in turn.
 pub fn Share.older_part(self, kind: Kind) -> (Size, Kind)? {
+  claim match @source {
+    :copied(builder) => result == (builder, kind)
+    :ruler(builder) => result == (builder, Kind.ruler)
+    :eye(builder) => result == (builder, Kind.eye)
+    :wear(_) | :trimmed | :factory_flaw => result is none
+  }
+
   match @source {
     :copied(builder) => (builder, kind)
     :ruler(builder) => (builder, Kind.ruler)
     :eye(builder) => (builder, Kind.eye)
     else => none
+  }
+}
+
+// How much of a part's error the rule puts down to a source, going by the family's records alone.
+spec fn due_to(family: Family, generation: Size, kind: Kind, source: Source) -> Int {
+  error = family.robots[generation].shape.at(kind)
+  :built(by, wear) = family.robots[generation].origins.at(kind) else {
+    return if source == :factory_flaw { error } else { 0 }
+  }
+
+  maker = family.robots[by].shape
+  from_eye = if kind is :legs | :eye { maker.eye / 2 } else { -(maker.eye / 2) }
+  match source {
+    :copied(builder) if builder == by => maker.at(kind)
+    :ruler(builder) if builder == by => maker.ruler / 2
+    :eye(builder) if builder == by => from_eye
+    :wear(builder) if builder == by => -wear
+    :trimmed => error - (maker.at(kind) + maker.ruler / 2 + from_eye - wear)
+    else => 0
   }
 }
 
@@ -38,6 +64,16 @@ pub fn shares(family: Family, generation: Size, kind: Kind) -> List<Share> {
       :trimmed => family.robots[generation].shape.at(kind).abs() == parts.max_error
       :factory_flaw => generation == 0
     }
+  }
+
+  // Each source that added anything is listed once, with just what it added.
+  claim every share in result {
+    share.amount == due_to(family, generation, kind, share.source)
+  }
+
+  claim every source: Source {
+    listed = result.count(share => share.source == source)
+    listed == if due_to(family, generation, kind, source) == 0 { 0 } else { 1 }
   }
 
   robot = family.robots[generation]
@@ -61,8 +97,24 @@ fn add_share(edit found: List<Share>, source: Source, amount: Int) {
   if amount != 0 { found.push(Share { source, amount }) }
 }
 
+// A trail never leads to an innocent part. It leads to one of the maker's own, whose error is large
+// enough to account for the share, and which has sources to show in turn.
+pub proof fn never_blames_a_sound_part(family: Family, generation: Size, kind: Kind, share: Share) {
+  require generation < family.robots.size and shares(family, generation, kind).has(share)
+  claim if share.older_part(kind) is some((older, part)) {
+    maker_of(family, generation, kind) == older
+      and family.robots[older].shape.at(part).abs() >= share.amount.abs() > 0
+      and not shares(family, older, part).is_empty()
+  }
+}
+
 // The robot that made a part, or none if the factory did.
 pub fn maker_of(family: Family, generation: Size, kind: Kind) -> Size? {
+  claim match family.robots[generation].origins.at(kind) {
+    :factory => result is none
+    :built(by, _) => result == by
+  }
+
   if family.robots[generation].origins.at(kind) is :built(by, _) { by } else { none }
 }
 

@@ -29,3 +29,11 @@ test "a part's descent skips the robots that had no hand in it" {
   expect descent(sample(), 3, :legs) == [3, 1, 0]
   expect descent(sample(), 3, :eye) == [3]
 }
+
+test "a share leads to the maker's own copy of the part, its ruler or its eye" {
+  var family = sample()
+  family.add_child(parts.per_part(_ => Origin.built(2, 0)))
+  family.add_child(parts.per_part(_ => Origin.built(4, 2)))
+  older = shares(family, 5, :legs).map(share => share.older_part(:legs))
+  expect older == [some((4, :legs)), some((4, :ruler)), some((4, :eye)), none]
+}
