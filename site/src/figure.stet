@@ -23,6 +23,8 @@ pub fn paint_from(origin: Origin) -> Paint {
 pub data Figure { shape: Shape, paints: PerPart<Paint>, bends: PerPart<F64> }
 
 pub fn figure(family: Family, robot: Robot) -> Figure {
+  claim result.shape == robot.shape
+
   Figure {
     shape: robot.shape,
     paints: parts.per_part(kind => paint_from(robot.origins.at(kind))),
@@ -45,6 +47,14 @@ pub fn Figure.shoulder_y(self) -> F64 { -F64(reach.shoulder_height(@shape)) }
 pub fn Figure.arm(self) -> F64 { F64(reach.arm_length(@shape)) }
 pub fn Figure.folded_arm(self) -> F64 { F64(reach.folded_length(@shape)) }
 pub fn Figure.ruler(self) -> F64 { 2.6 * F64(100 + @shape.ruler) }
+
+// A figure's limbs are the ones that `reach.can_touch` judges, to the millimeter.
+pub proof fn has_the_actual_limbs(drawn: Figure) {
+  claim drawn.hip_y() == -F64(300 + 3 * drawn.shape.legs)
+  claim drawn.shoulder_y() == -F64(300 + 3 * drawn.shape.legs + 160)
+  claim drawn.arm() == F64(400 + 4 * drawn.shape.arm)
+  claim drawn.folded_arm() == F64((400 + 4 * drawn.shape.arm) * 3 / 5)
+}
 
 // A big body is stout, with a big head. A small one is thin, with a pinhead on a long neck.
 pub fn Figure.girth(self) -> F64 { 200.0 + 1.5 * F64(@shape.body) }
