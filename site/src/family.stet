@@ -40,6 +40,10 @@ pub fn Family.knows(self, origin: Origin) -> Bool {
 // What went into a part from this origin. A factory's part has no builder, and so no causes.
 pub fn Family.causes(self, origin: Origin, kind: Kind) -> Causes? {
   require @knows(origin)
+  claim match origin {
+    :factory => result is none
+    :built(by, wear) => result == parts.causes(@robots[by].shape, wear, kind)
+  }
 
   :built(by, wear) = origin else return none
   parts.causes(@robots[by].shape, wear, kind)
@@ -66,5 +70,26 @@ pub fn Family.add_child(edit self, origins: PerPart<Origin>) {
 
 // The parts of a robot in which its makers' errors cancelled.
 pub fn Family.happy_accidents(self, robot: Robot) -> List<Kind> {
+  claim every kind: Kind {
+    result.has(kind) == match robot.origins.at(kind) {
+      :factory => false
+      :built(by, wear) => pull_evenly(parts.causes(@robots[by].shape, wear, kind))
+    }
+  }
+
   Kind.all.filter(kind => @causes(robot.origins.at(kind), kind)?.cancel() else false)
+}
+
+// The faults add up to nothing, though they pull at least 5 each way.
+spec fn pull_evenly(causes: Causes) -> Bool {
+  causes.copied + causes.ruler + causes.eye + causes.wear == 0
+    and causes.copied.abs() + causes.ruler.abs() + causes.eye.abs() + causes.wear.abs() >= 10
+}
+
+// The album never stars a part that has any error.
+pub proof fn stars_only_true_parts(family: Family, generation: Size, kind: Kind) {
+  require generation < family.robots.size
+
+  spec robot = family.robots[generation]
+  claim if family.happy_accidents(robot).has(kind) { robot.shape.at(kind) == 0 }
 }

@@ -35,6 +35,15 @@ pub fn PerPart.at<T: Copy>(self, kind: Kind) -> T {
   }
 }
 
+// Most claims read a part through `at`, so a mix-up there would be in them too.
+pub proof fn at_reads_the_named_part(shape: Shape) {
+  claim shape.at(:legs) == shape.legs
+    and shape.at(:arm) == shape.arm
+    and shape.at(:ruler) == shape.ruler
+    and shape.at(:eye) == shape.eye
+    and shape.at(:body) == shape.body
+}
+
 // The workbench can't hold a part that's further from the blueprint than this, and trims it to fit.
 pub const max_error = 80
 pub const max_wear = 8
@@ -68,7 +77,7 @@ pub fn Causes.error(self) -> Error { @total().clamp(-max_error, max_error) }
 pub fn error_by(builder: Shape, wear: Wear, kind: Kind) -> Error {
   spec from_eye = if kind is :legs | :eye { builder.eye / 2 } else { -(builder.eye / 2) }
   spec total = builder.at(kind) + builder.ruler / 2 + from_eye - wear
-  claim result == max(-max_error, min(total, max_error))
+  claim result == max(-80, min(total, 80))
 
   // A builder with true tools and fresh joints is never blamed for a new error.
   claim if builder.ruler == 0 and builder.eye == 0 and wear == 0 { result == builder.at(kind) }
@@ -87,6 +96,8 @@ pub fn Causes.cancel(self) -> Bool {
 
 // What a builder's ruler and eye together add to a part.
 pub fn touch(builder: Shape, kind: Kind) -> Int {
+  claim error_by(builder, 0, kind) == max(-80, min(builder.at(kind) + result, 80))
+
   from = causes(builder, 0, kind)
   from.ruler + from.eye
 }

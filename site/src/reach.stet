@@ -28,9 +28,20 @@ pub spec fn can_touch(shape: Shape, work: Point) -> Bool {
   folded * folded <= work.x * work.x + rise * rise <= arm * arm
 }
 
+spec fn square(length: Int) -> Int { length * length }
+
 pub fn reach(shape: Shape, work: Point) -> Reach {
   claim (result == :within) == can_touch(shape, work)
   claim if result is :too_far(gap) | :too_close(gap) { gap > 0 }
+
+  // A gap is the distance from the work to the nearer edge of the ring, rounded up.
+  spec arm = 400 + 4 * shape.arm
+  spec above = work.y - (460 + 3 * shape.legs)
+  spec away = square(work.x) + square(above)
+  claim if result is :too_far(gap) { square(arm + gap - 1) < away <= square(arm + gap) }
+  claim if result is :too_close(gap) {
+    square(arm * 3 / 5 - gap) <= away < square(arm * 3 / 5 - gap + 1)
+  }
 
   rise: Int = work.y - shoulder_height(shape)
   squared: Int = work.x * work.x + rise * rise

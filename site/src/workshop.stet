@@ -16,10 +16,17 @@ pub data Plan { makers: PerPart<Maker>, resting: Size? = none }
 pub Plan is Json
 
 pub fn Plan.jobs_for(self, maker: Maker) -> Int {
+  claim result == Kind.all.count(kind => @makers.at(kind) == maker)
+
   [@makers.legs, @makers.arm, @makers.ruler, @makers.eye, @makers.body].count(it => it == maker)
 }
 
 pub fn Plan.with_maker(self, kind: Kind, maker: Maker) -> Plan {
+  claim result.makers.at(kind) == maker and result.resting == @resting
+  claim every other: Kind {
+    other == kind or result.makers.at(other) == @makers.at(other)
+  }
+
   Plan { ..self, makers: parts.per_part(it => if it == kind { maker } else { @makers.at(it) }) }
 }
 
@@ -52,6 +59,9 @@ pub fn Workshop.new(founder: Shape) -> Workshop {
 
 // The plan that each generation starts from, in which the parent builds everything.
 pub fn Workshop.parents_plan(self) -> Plan {
+  claim every kind: Kind { result.makers.at(kind) == :robot(@family.youngest()) }
+  claim result.resting is none
+
   Plan { makers: parts.per_part(_ => Maker.robot(@family.youngest())) }
 }
 
@@ -96,11 +106,26 @@ pub fn Workshop.origin(self, maker: Maker) -> Origin {
 
 // The child that the plan would make.
 pub fn Workshop.preview(self, plan: Plan) -> Robot {
+  // This covers a plan that would be refused too, since the board shows what every maker would do.
+  claim every kind: Kind {
+    (origin, error) = (result.origins.at(kind), result.shape.at(kind))
+    match plan.makers.at(kind) {
+      :factory => origin == :factory and error == 0
+      :robot(robot) => origin == :built(robot, @wear[robot])
+        and error == parts.error_by(@family.robots[robot].shape, @wear[robot], kind)
+    }
+  }
+
   @family.child(parts.per_part(kind => @origin(plan.makers.at(kind))))
 }
 
 // Each part wears its builder by one, but only once the whole child is made.
 pub fn Workshop.wear_after(self, plan: Plan, robot: Size) -> Int {
+  claim if plan.resting == robot { result == 0 }
+  claim if plan.resting != robot {
+    result == @wear[robot] + Kind.all.count(kind => plan.makers.at(kind) == :robot(robot))
+  }
+
   if plan.resting == robot { 0 } else { @wear[robot] + plan.jobs_for(:robot(robot)) }
 }
 
