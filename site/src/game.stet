@@ -63,7 +63,20 @@ pub fn Game.bench(self) -> List<Size> {
   List.filled_by(@generation() - oldest, at => Size(oldest + at))
 }
 
-pub fn Game.chore(self, level: Level) -> Chore { garden.chore(@seed, @generation(), level) }
+pub fn Game.chore(self, level: Level) -> Chore {
+  // The workshop shows the chores that the next child will face.
+  spec child = if @phase == :workshop { @youngest() + 1 } else { @youngest() }
+  claim result == garden.chore(@seed, child, level)
+
+  garden.chore(@seed, @generation(), level)
+}
+
+// Whether the child that this plan would make could do one of its chores.
+pub fn Game.would_reach(self, plan: Plan, level: Level) -> Bool {
+  claim result == reach.can_touch(@shop.preview(plan).shape, @chore(level).work)
+
+  reach.reach(@shop.preview(plan).shape, @chore(level).work) == :within
+}
 
 pub fn Game.reach(self, robot: Size, level: Level) -> Reach {
   reach.reach(@robot(robot).shape, @chore(level).work)

@@ -4,7 +4,6 @@ import ./figure
 import ./garden { Level }
 import ./parts { Causes, Kind }
 import ./play
-import ./reach
 import ./words { measurement, signed }
 import ./workshop { Maker, Objection }
 
@@ -59,8 +58,7 @@ view Choice(kind: Kind, maker: Maker, name: Str) {
   live error = measurement(kind, @child.shape.at(kind))
   live is_happy = play.game.shop.family.happy_accidents(@child).has(kind)
   live paint = figure.paint_from(@child.origins.at(kind))
-  live in_reach =
-    Level.all.map(level => reach.reach(@child.shape, play.game.chore(level).work) == :within)
+  live in_reach = Level.all.map(level => play.game.would_reach(@option, level))
   live is_limb = kind is :legs | :arm
   live remark = if @objection is some(objection) {
     some("{explain(objection)}")

@@ -1,4 +1,4 @@
-import test_tabs { css, wait }
+import test_tabs { BrowserTab, css, wait }
 import ./visit { go_on, open_game }
 
 with test_tabs
@@ -71,6 +71,32 @@ test "the dots count the chores that each limb would reach" {
   expect tab.count(css(".part-arm .choice:has(:checked) .reached")) == 1
   tab.click("Work arm by the factory")
   expect tab.count(css(".part-arm .choice:has(:checked) .reached")) == 3
+}
+
+// Each maker's dots for a part in generation 5, which stand for the high, near and low chores.
+fn dots(tab: BrowserTab, kind: Kind) -> List<Text> {
+  ["Mabel", "Parsnip", "Fennel", "Dot", "Teasel", "the factory"].map(maker => {
+    choice = ".choice:has([aria-label='{kind.label} by {maker}'])"
+    expect tab.count(css("{choice} .dots i")) == 3
+    [1, 2, 3]
+      .map(nth => if tab.count(css("{choice} .reached:nth-child({nth})")) == 1 { "●" } else { "○" })
+      .join("")
+  })
+}
+
+// The work is at (236, 703), (271, 527) and (217, 205). The dots were worked out from those points
+// and the errors below, without the game's code.
+test "each maker's dots show what its limb would reach, along with the other limb that's chosen" {
+  tab = open_game(4)
+  expect tab.texts(css(".part-legs .error")) == ["−6%", "−10%", "−15%", "−21%", "−20%", "0%"]
+  expect tab.texts(css(".part-arm .error")) == ["−7%", "−5%", "0%", "+10%", "+33%", "0%"]
+  expect dots(tab, :legs) == ["●○●", "●○○", "●○○", "●○○", "●○○", "●○●"]
+  expect dots(tab, :arm) == ["○●●", "○●●", "●●●", "●●●", "●○○", "●●●"]
+  expect tab.attribute("Legs by Mabel", "aria-description") == "−6%. Reaches 2 of the 3 chores"
+  tab.click("Work arm by Mabel")
+  expect dots(tab, :legs) == ["●●●", "●●●", "○●●", "○●●", "○●●", "●●●"]
+  tab.click("Legs by the factory")
+  expect dots(tab, :arm) == ["●●●", "●●●", "●●●", "●●●", "●○●", "●●●"]
 }
 
 test "a double click on Build builds one child, and doesn't skip the garden" {
