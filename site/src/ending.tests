@@ -32,6 +32,15 @@ test "the fiftieth generation wins the game" {
   expect tab.count(css(".photo")) == 51
 }
 
+test "the fiftieth garden is won with one bloom left, and lost if the last wilts there" {
+  (planned, blooms, heading) =
+    each((46, 1, "Fifty generations, and still useful"), (45, 0, "The garden has gone to seed"))
+  tab = open_game(planned, :breeder)
+  for _ in 0..2 * (50 - planned) { go_on(tab) }
+  expect tab.texts(css(".epilogue h2")) == [heading] and tab.count(css(".bloom.open")) == blooms
+  expect tab.is_visible("Generation 50 of 50")
+}
+
 test "the ending counts an elder's help and a spare" {
   tab = open_game(3)
   tab.click("Rest Parsnip")

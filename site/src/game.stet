@@ -32,6 +32,10 @@ pub type Game {
 }
   // Every chore that was ever done was within reach of the limbs of the robot that did it.
   claim every deed in @deeds { is_honest(@seed, @shop.family.robots, deed) }
+  // No chore is done twice.
+  claim every later in 0..@deeds.size {
+    every earlier in 0..later { not is_same_chore(@deeds[earlier], @deeds[later]) }
+  }
   claim 0 <= @blooms <= max_blooms and (@blooms == 0) == (@phase == :wilted)
   claim @shop.family.youngest() <= last_generation
   claim if @phase == :workshop { @shop.family.youngest() < last_generation }
@@ -44,7 +48,22 @@ spec fn is_honest(seed: Seed, robots: [Robot], deed: Deed) -> Bool {
   deed.worker <= deed.generation < robots.size and reach.can_touch(robots[deed.worker].shape, work)
 }
 
-pub fn Game.new(seed: Seed) -> Game { Game { seed, shop: Workshop(garden.founder(seed)) } }
+spec fn is_same_chore(one: Deed, other: Deed) -> Bool {
+  one.generation == other.generation and one.level == other.level
+}
+
+// Whether anyone has done this one of the youngest robot's chores.
+spec fn is_done(game: Game, level: Level) -> Bool {
+  any deed in game.deeds { deed.generation == game.youngest() and deed.level == level }
+}
+
+pub fn Game.new(seed: Seed) -> Game {
+  claim result.seed == seed and result.phase == :workshop and result.blooms == 6
+  claim result.youngest() == 0 and result.robot(0).shape == garden.founder(seed)
+  claim result.shop.spares == 5 and result.deeds.is_empty()
+
+  Game { seed, shop: Workshop(garden.founder(seed)) }
+}
 
 pub fn Game.robot(self, generation: Size) -> Robot { @shop.family.robots[generation] }
 
@@ -83,6 +102,10 @@ pub fn Game.reach(self, robot: Size, level: Level) -> Reach {
 }
 
 pub fn Game.worker(self, generation: Size, level: Level) -> Size? {
+  claim every worker: Size {
+    (result == worker) == @deeds.has(Deed { generation, level, worker })
+  }
+
   @deeds.first_where(deed => deed.generation == generation and deed.level == level)?.worker
 }
 
@@ -97,6 +120,16 @@ pub fn Game.play(edit self, move: Move) {
 
   // No move changes a robot that's already built, or who made its parts.
   claim every robot in 0..=(old self).youngest() { @robot(robot) == (old self).robot(robot) }
+
+  // A family that has done all its chores never loses a bloom, or the game.
+  claim if succeeds and every level: Level { is_done(old self, level) } {
+    @blooms >= old @blooms and @phase != :wilted
+  }
+
+  // A family never gets away with leaving a chore.
+  claim if old @phase == :garden and @phase != :garden and @blooms >= old @blooms {
+    every level: Level { is_done(self, level) }
+  }
 
   match move {
     :build(plan) => @build(plan)
@@ -159,12 +192,31 @@ fn Game.help(edit self, level: Level, elder: Size) {
 
 // A bloom wilts for each chore that's left undone, and one opens if the child did them all alone.
 pub fn Game.blooms_after(self) -> Int {
+  spec child = @youngest()
+  spec is_unaided = every level: Level {
+    @deeds.has(Deed { generation: child, level, worker: child })
+  }
+
+  spec left = Level.all.count(level => not is_done(self, level))
+  claim result == if is_unaided { min(@blooms + 1, 6) } else { max(@blooms - left, 0) }
+
   undone = Level.all.count(level => @worker(@youngest(), level) is none)
   opened = if @own_chores(@youngest()) == Level.all.size { 1 } else { 0 }
   (@blooms - undone + opened).clamp(0, max_blooms)
 }
 
 fn Game.finish(edit self) {
+  claim succeeds == (old @phase == :garden)
+  claim if succeeds { @blooms == (old self).blooms_after() }
+
+  // The line ends with its last bloom, even in the fiftieth garden. Otherwise that garden wins.
+  claim if succeeds { (@phase == :wilted) == (@blooms == 0) }
+  claim if succeeds {
+    (@phase == :flourished) == (@blooms > 0 and @youngest() == 50)
+  }
+
+  claim if succeeds { (@phase == :workshop) == (@blooms > 0 and @youngest() < 50) }
+
   if @phase != :garden { fail Refusal.wrong_time }
   @blooms = @blooms_after()
   @resting = none
