@@ -78,6 +78,9 @@ pub fn Game.is_over(self) -> Bool { @phase is :wilted | :flourished }
 
 // The current generation's ancestors that haven't retired, oldest first.
 pub fn Game.bench(self) -> List<Size> {
+  claim result.size == min(@generation(), 5)
+  claim every at in 0..result.size { result[at] == @generation() - result.size + at }
+
   oldest = workshop.oldest_on_bench(@generation())
   List.filled_by(@generation() - oldest, at => Size(oldest + at))
 }
@@ -114,7 +117,81 @@ pub fn Game.own_chores(self, generation: Size) -> Int {
   Level.all.count(level => @worker(generation, level) == generation)
 }
 
+// The moves that the rules allow.
+pub spec fn allows(game: Game, move: Move) -> Bool {
+  child = game.youngest()
+  match move {
+    :build(plan) => game.phase == :workshop and workshop.is_allowed(game.shop, plan)
+    :help(level, elder) => game.phase == :garden
+      and not is_done(game, level)
+      and child - 5 <= elder < child
+      and game.resting != elder
+      and game.shop.wear[elder] <= 5
+      and reach.can_touch(game.robot(elder).shape, game.chore(level).work)
+    :finish => game.phase == :garden
+  }
+}
+
+// All that a build does. The child, the wear and the chores are those that the workshop showed.
+spec fn has_built(before: Game, plan: Plan, after: Game) -> Bool {
+  child = after.youngest()
+  is_born = after.shop.family.robots == before.shop.family.robots + [before.shop.preview(plan)]
+  is_paid_for = after.shop.spares == before.shop.spares - plan.jobs_for(:factory)
+    and every robot in 0..child {
+      after.shop.wear[robot] == before.shop.wear_after(plan, robot)
+    }
+
+  reached = Level.all.filter(level => before.would_reach(plan, level))
+  has_gardened = after.shop.wear[child] == reached.size
+    and after.deeds
+      == before.deeds + reached.map(level => Deed { generation: child, level, worker: child })
+
+  is_born
+    and is_paid_for
+    and has_gardened
+    and after.blooms == before.blooms
+    and after.phase == :garden
+    and after.resting == plan.resting
+}
+
+// All that an elder's help does.
+spec fn has_helped(before: Game, level: Level, elder: Size, after: Game) -> Bool {
+  is_worn = every robot in 0..=before.youngest() {
+    after.shop.wear[robot] == before.shop.wear[robot] + if robot == elder { 3 } else { 0 }
+  }
+
+  after.deeds == before.deeds + [Deed { generation: before.youngest(), level, worker: elder }]
+    and is_worn
+    and after.shop.family == before.shop.family
+    and after.shop.spares == before.shop.spares
+    and after.blooms == before.blooms
+    and after.phase == :garden
+    and after.resting == before.resting
+}
+
+// All that leaving the garden does.
+spec fn has_finished(before: Game, after: Game) -> Bool {
+  after.blooms == before.blooms_after()
+    and (after.phase == :wilted) == (after.blooms == 0)
+    and (after.phase == :flourished) == (after.blooms > 0 and before.youngest() == 50)
+    and (after.phase == :workshop) == (after.blooms > 0 and before.youngest() < 50)
+    and after.shop == before.shop
+    and after.deeds == before.deeds
+    and after.resting is none
+}
+
+// Whether this move was made, and nothing else.
+pub spec fn has_made(before: Game, move: Move, after: Game) -> Bool {
+  after.seed == before.seed and match move {
+    :build(plan) => has_built(before, plan, after)
+    :help(level, elder) => has_helped(before, level, elder, after)
+    :finish => has_finished(before, after)
+  }
+}
+
 pub fn Game.play(edit self, move: Move) {
+  claim succeeds == allows(old self, move)
+  claim if succeeds { has_made(old self, move, self) }
   claim if fails { identical(self, old self) }
   claim if (old self).is_over() { fails }
 
@@ -141,6 +218,7 @@ pub fn Game.play(edit self, move: Move) {
 // Builds the child, who then does every chore that it can reach.
 fn Game.build(edit self, plan: Plan) {
   claim succeeds == (old @phase == :workshop and workshop.is_allowed(old @shop, plan))
+  claim if succeeds { has_built(old self, plan, self) }
 
   // The child that's built is the one that the workshop showed.
   claim if succeeds { @robot(@youngest()) == (old @shop).preview(plan) }
@@ -160,12 +238,20 @@ fn Game.build(edit self, plan: Plan) {
   @resting = plan.resting
   child = @youngest()
   levels = Level.all.filter(level => @reach(child, level) == :within)
+  prove @robot(child) == (old @shop).preview(plan)
+  prove every level: Level {
+    (@reach(child, level) == :within) == (old self).would_reach(plan, level)
+  }
+
+  prove levels == Level.all.filter(level => (old self).would_reach(plan, level))
   @deeds.extend(levels.map(level => Deed { generation: child, level, worker: child }))
   @shop.add_wear(child, Wear(levels.size))
 }
 
 // Why an elder won't take over a chore, if it won't.
 pub fn Game.excuse(self, level: Level, elder: Size) -> Refusal? {
+  claim (result is none) == allows(self, :help(level, elder))
+
   if @phase != :garden { return :wrong_time }
   if @worker(@youngest(), level) is not none { return :already_done }
   if not workshop.is_on_bench(elder, @youngest()) or @resting == elder { return :unavailable }

@@ -136,6 +136,7 @@ pub fn Workshop.build(edit self, plan: Plan) {
     @family.robots == old @family.robots + [(old self).preview(plan)]
   }
 
+  claim if succeeds { @spares == old @spares - plan.jobs_for(:factory) }
   claim if succeeds { @wear[@wear.size - 1] == 0 }
   claim if succeeds {
     every robot in 0..old @wear.size { @wear[robot] == (old self).wear_after(plan, robot) }
