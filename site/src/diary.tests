@@ -1,4 +1,7 @@
+import ./garden { Level }
 import ./gardener
+import ./parts { PerPart }
+import ./words
 
 fn played(generations: Int) -> (Diary, Game) {
   var game = Game(3)
@@ -9,6 +12,27 @@ fn played(generations: Int) -> (Diary, Game) {
 test "a saved game comes back as it was" {
   (diary, game) = played(50)
   expect read(json.encode(diary))?.replay() == game
+}
+
+// This game was played under the first release, and has rests, a spare and an elder's help. A save
+// is only moves, so if this fails, a change to the rules or the garden has rewritten players'
+// families.
+const won_game: [u8] = embed "golden/won_game.json"
+
+test "a save from the first release is still the same game" {
+  game = read(won_game.utf8_lossy())?.replay() else panic("the save wasn't loaded")
+  expect (game.phase, game.blooms, game.shop.spares, game.deeds.size) == (:flourished, 1, 4, 143)
+  expect game.robot(0).shape == PerPart { legs: 1, arm: -2, ruler: 4, eye: 4, body: -1 }
+  expect game.robot(50).shape == PerPart { legs: -39, arm: 13, ruler: 1, eye: -16, body: 0 }
+  expect words.names(game.seed)[50] == "Tinker"
+
+  // A chore that moved by a millimeter would change some other save, if not this one.
+  totals = Level.all.map(level => {
+    works = List.filled_by(50, at => garden.chore(game.seed, at + 1, level).work)
+    (works.sum(work => Int(work.x)), works.sum(work => Int(work.y)))
+  })
+
+  expect totals == [(11115, 38160), (14417, 23551), (13776, 10763)]
 }
 
 test "a diary that breaks the rules isn't loaded" {
