@@ -157,7 +157,7 @@ spec fn has_built(before: Game, plan: Plan, after: Game) -> Bool {
 // All that an elder's help does.
 spec fn has_helped(before: Game, level: Level, elder: Size, after: Game) -> Bool {
   is_worn = every robot in 0..=before.youngest() {
-    after.shop.wear[robot] == before.shop.wear[robot] + if robot == elder { 3 } else { 0 }
+    after.shop.wear.get(robot) == before.shop.wear[robot] + if robot == elder { 3 } else { 0 }
   }
 
   after.deeds == before.deeds + [Deed { generation: before.youngest(), level, worker: elder }]
@@ -190,6 +190,7 @@ pub spec fn has_made(before: Game, move: Move, after: Game) -> Bool {
 }
 
 pub fn Game.play(edit self, move: Move) {
+  claim never panics
   claim succeeds == allows(old self, move)
   claim if succeeds { has_made(old self, move, self) }
   claim if fails { identical(self, old self) }

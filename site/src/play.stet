@@ -17,7 +17,7 @@ var draft: Plan? = none
 
 live saved = storage.slot(
   "family",
-  Diary { seed: @first_seed },
+  Diary(@first_seed),
   from_text: diary.read,
   on.outside_change: @draft = none,
 )
@@ -79,7 +79,7 @@ pub action go_on() {
 
 // Takes back the last move. If that built a child, its plan is put back on the bench.
 pub fn undo() {
-  undone = @saved.change(it => it.moves.pop())
+  undone = @saved.change(it => it.undo())
   @draft = if undone is some(:build(plan)) { plan } else { none }
 }
 
@@ -103,5 +103,5 @@ pub action start_over() {
   }
 
   @draft = none
-  @saved.set(Diary { seed: any_seed() })
+  @saved.set(Diary(any_seed()))
 }

@@ -1,7 +1,6 @@
 // Ways for the page tests to open a game, and to move it on.
 import json
 import test_tabs { BrowserTab, css, open_blank_tab, wait }
-import ./diary { Diary }
 import ./game { Game }
 import ./gardener
 
@@ -11,7 +10,7 @@ pub fn open_game(generations: Int = 0, style: gardener.Style = :careless) -> Bro
   var game = Game(0)
   moves = gardener.play(edit game, style, generations)
   tab = open_blank_tab()
-  tab.store(:local, "family", json.encode(Diary { seed: 0, moves }))
+  tab.store(:local, "family", `{"seed":0,"moves":` + json.encode(moves) + "}")
   tab.visit("/")
   tab
 }
