@@ -26,6 +26,22 @@ test "Undo takes back a child, and returns its spare and its plan" {
   expect tab.is_visible("5 spares left") and tab.is_disabled("Undo")
 }
 
+test "Undo steps back through each screen of a game, from its ending to an elder's help" {
+  tab = open_game(3)
+  tab.click("Rest Parsnip")
+  var screens = List<Text>()
+  while not tab.is_visible("The garden has gone to seed") {
+    screens.push(tab.screen())
+    if screens.size == 4 { tab.click("Pick the tomato: ask Parsnip") } else { go_on(tab) }
+  }
+
+  expect screens.size == 9
+  for before in screens.reversed() {
+    tab.press("u")
+    expect tab.screen() == before
+  }
+}
+
 test "starting over asks first" {
   tab = open_game(3)
   tab.click("New family")
@@ -58,6 +74,41 @@ test "a save that breaks the rules is set aside" {
   tab.visit("/")
   go_on(tab)
   expect tab.is_visible("Generation 1 of 50") and tab.count(css(".scene.done")) == 3
+}
+
+fn save_with_legs_by(maker: Str) -> Text {
+  others = `"arm":"factory","ruler":"factory","eye":"factory","body":"factory"`
+  `{"seed":0,"moves":[{"build":{"makers":{"legs":{"robot":` + maker + "}," + others + "}}}]}"
+}
+
+test "a bad save that arrives while the page is open is set aside, and the game goes on" {
+  bad = each(
+    "rust",
+    `{"seed":1000000,"moves":[]}`,
+    save_with_legs_by("1"),
+    save_with_legs_by("-1"),
+    save_with_legs_by("9007199254740993"),
+  )
+  tab = open_game(3)
+  tab.store(:local, "family", save_with_legs_by("0"))
+  expect tab.is_visible("Meet Parsnip")
+  before = tab.screen()
+  tab.store(:local, "family", bad)
+  expect tab.screen() == before
+  go_on(tab)
+  tab.reload()
+  expect tab.is_visible("Planning Fennel") and tab.stored(:local, "family.unread") == bad
+}
+
+test "when two tabs build at once, the first child stands and the save still loads" {
+  tab = open_game()
+  tab.click("Legs by the factory")
+  tab.store(:local, "family", save_with_legs_by("0"), is_heard: false)
+  expect tab.is_visible("Planning Parsnip")
+  go_on(tab)
+  expect tab.is_visible("Meet Parsnip") and tab.is_visible("1 spare left")
+  tab.reload()
+  expect tab.is_visible("Meet Parsnip") and tab.is_visible("1 spare left")
 }
 
 test "no run of clicks makes the page panic" {
