@@ -1,5 +1,5 @@
 import test_tabs { BrowserTab, css, wait }
-import ./visit { go_on, open_game }
+import ./visit { game_after, go_on, open_game }
 
 with test_tabs
 
@@ -11,6 +11,35 @@ test "each maker's part is shown with its error, and the chosen one's causes" {
   expect tab.texts(css(".part-arm dd")) == ["−3", "+1", "+2", "−2"]
   expect tab.texts(css(".faults span")) == ["+3%", "−4°"]
   expect tab.texts(css(".touch b")) == ["−1", "+5"]
+}
+
+test "on a full bench, each maker's faults, result and causes are its own" {
+  (tab, game) = (open_game(24, :breeder), game_after(24, :breeder))
+  names = words.names(game.seed)
+  var elders_tried = 0
+  for robot in game.bench() {
+    (shape, wear) = (game.robot(robot).shape, game.shop.wear[robot])
+    expect tab.texts(css("[data-generation='{robot}'] .faults span"))
+      == [measurement(:ruler, shape.ruler), measurement(:eye, shape.eye)]
+
+    for kind in Kind.all {
+      choice = "{kind.label} by {names[robot]}"
+      from_eye = if kind is :legs | :eye { shape.eye / 2 } else { -(shape.eye / 2) }
+      var causes: List<Int> = [shape.at(kind), shape.ruler / 2, from_eye, -wear]
+      trim = causes.sum().clamp(-80, 80) - causes.sum()
+      if trim != 0 { causes.push(trim) }
+      expect tab.texts(css(".choice:has([aria-label='{choice}']) .error"))
+        == [measurement(kind, causes.sum())]
+      if tab.is_disabled(choice) { continue }
+
+      tab.click(choice)
+      expect tab.texts(css(".part-{kind.name} dd")) == causes.map(signed)
+      tab.click("{kind.label} by {names[24]}")
+      if robot < 24 { elders_tried += 1 }
+    }
+  }
+
+  expect elders_tried >= 10
 }
 
 test "the garden's wishes are those of this generation, and of five generations on" {
@@ -131,5 +160,20 @@ test "each part of the child is drawn in its maker's paint" {
     expect tab.count(css(`.stand .` + part + `[style*="` + paint + `"]`))
       == tab.count(css(".stand .{part}"))
     expect tab.count(css(".stand .{part}")) > 0
+  }
+}
+
+test "a maker's paint is on its name, on its choices and on just the part that it's given" {
+  tab = open_game(1)
+  for (robot, hue) in [(0, 35), (1, 172)] {
+    expect tab.count(css("[data-generation='{robot}'] .name-tag[style*=' {hue})']")) == 1
+  }
+
+  expect tab.count(css(".choice[style*='--hue: 35;']:has([aria-label$='by Mabel'])")) == 5
+  for kind in Kind.all {
+    tab.click("{kind.label} by Mabel")
+    painted = Kind.all.filter(part => tab.count(css(".stand .{part.name}[style*=' 35)']")) > 0)
+    expect painted == [kind]
+    tab.click("{kind.label} by Parsnip")
   }
 }

@@ -1,5 +1,5 @@
 import test_tabs { BrowserTab, css, role }
-import ./visit { go_on, open_game }
+import ./visit { game_after, go_on, open_game }
 
 with test_tabs
 
@@ -68,6 +68,30 @@ test "a late robot's trail leads to the right part of each older maker, and show
   ]
   choose_part(tab, "Ruler arm")
   expect tab.texts(role(:treeitem)).last() == "−35 trimmed to fit the workbench"
+}
+
+test "in a family with many makers, each record agrees with the family's" {
+  (tab, game) = (open_game(24, :breeder), game_after(24, :breeder))
+  (names, family) = (words.names(game.seed), game.shop.family)
+  tab.click("{names[24]}'s record")
+  for robot in game.bench().reversed() {
+    for kind in Kind.all {
+      choose_part(tab, kind.label)
+      :built(by, wear) = game.robot(robot).origins.at(kind) else panic("these have no spares")
+      expect tab.texts(css(".maker")) == ["Made by {names[by]}, whose wear was {wear}"]
+
+      line = tracing.descent(family, robot, kind).reversed()
+      expect tab.texts(css(".descent li"))[1..]
+        == line.map(owner => "{names[owner]} {signed(game.robot(owner).shape.at(kind))}")
+
+      shares = tracing.shares(family, robot, kind)
+      sources = tab.texts(role(:treeitem))
+      expect sources.map(source => "{source.cut(' ').0}") == shares.map(it => signed(it.amount))
+      expect sources.all(source => source.contains("{names[by]}'s"))
+    }
+
+    tab.click("Older")
+  }
 }
 
 test "Older and Younger stop at the ends of the family, and Escape closes the record" {

@@ -1,5 +1,5 @@
 import test_tabs { css }
-import ./visit { go_on, open_game }
+import ./visit { game_after, go_on, open_game }
 
 with test_tabs
 
@@ -15,4 +15,26 @@ test "the register lists each part's error and maker, youngest first, and sorts 
   expect tab.texts(css("tbody td:last-child")) == ["3", "3", "0"]
   tab.click(css("th button", text: "Eye"))
   expect tab.texts(css("tbody button")) == ["Parsnip", "Mabel", "Fennel"]
+}
+
+// A breeder takes parts from the whole bench, so a maker is often not the parent.
+test "the register of a whole game agrees with the family's records, in every order" {
+  (tab, game) = (open_game(50, :breeder), game_after(50, :breeder))
+  names = words.names(game.seed)
+  var cells = List<Text>()
+  for robot in game.shop.family.robots.reversed() {
+    for kind in Kind.all {
+      maker = if robot.origins.at(kind) is :built(by, _) { names[by] } else { "Factory" }
+      cells.push("{words.measurement(kind, robot.shape.at(kind))} by {maker}")
+    }
+  }
+
+  tab.click("Register")
+  expect cells.size == 255 and tab.texts(css(".part")) == cells
+  for column, kind in Kind.all {
+    tab.click(css("th button", text: kind.label))
+    errors = game.shop.family.robots.map(robot => robot.shape.at(kind)).sorted()
+    expect tab.texts(css("tbody tr > :nth-child({column + 3}) .error"))
+      == errors.map(error => words.measurement(kind, error))
+  }
 }

@@ -15,6 +15,13 @@ pub fn open_game(generations: Int = 0, style: gardener.Style = :careless) -> Bro
   tab
 }
 
+// The game that `open_game` shows, for a test to compare the page with.
+pub fn game_after(generations: Int, style: gardener.Style) -> Game {
+  var game = Game(0)
+  _ = gardener.play(edit game, style, generations)
+  game
+}
+
 pub fn go_on(tab: BrowserTab) {
   tab.click(css(".go-on"))
   wait(1s)
