@@ -28,7 +28,7 @@ test "an elder who's asked does the chore, and is worn by it" {
   expect tab.texts(css(".settled")) == ["Done by Thistle", "Done by Parsnip"]
   expect tab.attribute(css(`[data-generation="1"] .wear`), "aria-label") == "Wear 3 of 8"
   expect tab.texts(css(".tally")) == ["1 bloom will wilt for want of care."]
-  expect blooms(tab) == "6 of 6 blooms"
+  expect blooms(tab) == "6 of 6 blooms" and tab.count(css(".bloom.changing")) == 1
   go_on(tab)
   expect blooms(tab) == "5 of 6 blooms" and tab.count(css(".bloom.open")) == 5
   expect tab.texts(css(".generation span")) == ["Generation 6 of 50"]

@@ -1,6 +1,6 @@
 import test_tabs { BrowserTab, css }
 import ./parts { PerPart }
-import ./visit { go_on, open_game }
+import ./visit { go_on, numbers, open_game }
 
 with test_tabs
 
@@ -15,12 +15,6 @@ const line: List<PerPart<F64>> = [
   PerPart { legs: -15.0, arm: 64.0, ruler: 70.0, eye: -21.0, body: 70.0 },
   PerPart { legs: 10.0, arm: 80.0, ruler: 80.0, eye: 4.0, body: 80.0 },
 ]
-
-// The numbers in an attribute, such as a path or a transform.
-fn numbers(tab: BrowserTab, selector: Str, attribute: Str) -> List<F64> {
-  text = tab.attribute(css(selector), attribute) else panic("{selector} has no {attribute}")
-  text.replace("(", " ").replace(")", " ").words().list().filter_map(word => word.to_float())
-}
 
 // How far a length is from the blueprint's, to a hundredth of a percent.
 fn error_of(length: F64, true_length: F64) -> F64 {

@@ -1,5 +1,5 @@
-import test_tabs { css }
-import ./visit { go_on, open_game }
+import test_tabs { BrowserTab, css }
+import ./visit { go_on, numbers, open_game }
 
 with test_tabs
 
@@ -32,6 +32,52 @@ test "the ring and the work are drawn where the rules have them" {
   expect (tab.attribute(css(".scene-low .forearm"), "transform") else "").starts_with(
     "rotate(106.3"
   )
+}
+
+// Follows the drawn arm's joints to its hand, and compares where that is with the drawn work, the
+// drawn ring and the caption.
+fn expect_scenes_to_match_captions(tab: BrowserTab) {
+  for level in Level.all {
+    scene = ".scene-{level.name}"
+    shoulder = numbers(tab, "{scene} .arm", "transform")
+    half = numbers(tab, "{scene} .upper-arm > g", "transform")[0]
+    upper = numbers(tab, "{scene} .upper-arm", "transform")[0].to_radians()
+    lower = upper + numbers(tab, "{scene} .forearm", "transform")[0].to_radians()
+    work = numbers(tab, "{scene} .work", "transform")
+    across = shoulder[0] + half * (upper.cos() + lower.cos()) - work[0]
+    down = shoulder[1] + half * (upper.sin() + lower.sin()) - work[1]
+
+    caption = tab.texts(css("{scene} .verdict"))[0]
+    gap = caption.words().list().filter_map(word => word.to_float()).first() else 0.0
+    expect gap - 1.0 < across.hypot(down) < gap + 0.001
+    expect tab.count(css("{scene}.missed")) == if gap > 0.0 { 1 } else { 0 }
+    if caption.starts_with("Done by") { continue }
+
+    expect numbers(tab, "{scene} g:has(> .mark)", "transform") == work
+    expect numbers(tab, "{scene} .ring", "transform") == shoulder
+    expect [2, 3].map(nth => numbers(tab, "{scene} .edge:nth-child({nth})", "r")[0])
+      == [2.0 * half, (half * 6.0 / 5.0).floor()]
+  }
+}
+
+test "in every chapter, a drawn hand is on the work or misses by the gap in the caption" {
+  tab = open_game(each(9, 19, 29, 39, 49), :breeder)
+  expect_scenes_to_match_captions(tab)
+  tab.click("Legs by the factory")
+  tab.click("Work arm by the factory")
+  expect_scenes_to_match_captions(tab)
+  go_on(tab)
+  expect_scenes_to_match_captions(tab)
+}
+
+test "an elder's hand is drawn on the chore that it was asked to do, and on no other" {
+  tab = open_game(3)
+  tab.click("Rest Parsnip")
+  for _ in 0..3 { go_on(tab) }
+  tab.click("Pick the strawberry: ask Parsnip")
+  expect tab.texts(css(".verdict"))
+    == ["Done by Thistle", "Thistle declines: 20 mm too close", "Done by Parsnip"]
+  expect_scenes_to_match_captions(tab)
 }
 
 test "each chapter has its own chores" {

@@ -26,3 +26,9 @@ pub fn go_on(tab: BrowserTab) {
   tab.click(css(".go-on"))
   wait(1s)
 }
+
+// The numbers in an attribute, such as a path or a transform.
+pub fn numbers(tab: BrowserTab, selector: Str, attribute: Str) -> List<F64> {
+  text = tab.attribute(css(selector), attribute) else panic("{selector} has no {attribute}")
+  text.replace("(", " ").replace(")", " ").words().list().filter_map(word => word.to_float())
+}
