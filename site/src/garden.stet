@@ -77,6 +77,9 @@ const lowest_work = 70
 // Each chore is just inside an edge of what the ideal robot can reach, so the three together leave
 // room for only so much error. That room shrinks over the years.
 pub fn chore(seed: Seed, generation: Size, level: Level) -> Chore {
+  // No chore is impossible, or underground, and one shape of robot can do all three.
+  claim reach.can_touch(ideal(generation), result.work) and result.work.y > 0
+
   var dice = random.stream(seed, generation * Level.all.size + Int(level))
   (shape, chapter) = (ideal(generation), chapter_of(generation))
   room = 50 - min(generation, last_generation) / 5 + dice.below(26)
@@ -89,11 +92,31 @@ pub fn chore(seed: Seed, generation: Size, level: Level) -> Chore {
 
   shoulder = reach.shoulder_height(shape)
   rise = max(distance * slope / 100, lowest_work - shoulder)
+  prove -32 <= shape.legs <= 32 and -18 <= shape.arm <= 32
+  prove reach.folded_length(shape) < distance <= reach.arm_length(shape)
+  prove -distance <= rise <= distance
+  proof lands_in_the_ring(
+    reach.folded_length(shape),
+    reach.arm_length(shape),
+    distance,
+    rise,
+    (distance * distance - rise * rise).isqrt(),
+  )
   Chore {
     level,
     task,
     work: Point { x: (distance * distance - rise * rise).isqrt(), y: shoulder + rise },
   }
+}
+
+// Rounding `across` down brings the work less than a millimeter nearer to the shoulder.
+proof fn lands_in_the_ring(inner: Int, outer: Int, distance: Int, rise: Int, across: Int) {
+  require 0 <= inner < distance <= outer and across >= 0
+  require across * across <= distance * distance - rise * rise < (across + 1) * (across + 1)
+  claim inner * inner <= across * across + rise * rise <= outer * outer
+
+  prove across <= distance
+  prove inner * inner <= (distance - 1) * (distance - 1)
 }
 
 // The founder is a factory second. Its ruler is a little long, which makes up for its wear at
