@@ -20,22 +20,31 @@ It's written in Stet, whose pages are experimental. It has been tried only in Ch
 These are proved for every game. The files are in site/src.
 
 - **Every error comes from the builder's measurable faults.** A built part's error is the builder's own error in that part, plus half of its ruler's error, plus or minus half of its eye's tilt, minus the wear that it had then. Halves round toward zero, and the sum is trimmed to ±80. A spare has no error. (parts.stet, family.stet, workshop.stet)
-- **Every error can be traced.** The shares that the trace gives add up to the part's error exactly. The only robot that they blame is the part's maker, who is always older, and only the founder has flaws from the factory. Which of the maker's faults gets which share is only tested. (tracing.stet)
+- **Every error can be traced.** Each of the maker's faults that added anything is listed once, with just what it added, and the shares add up to the part's error. A share leads on to the maker's own copy of the part, its ruler or its eye, whichever caused it, and never to a sound part. The maker is always older, and only the founder has flaws from the factory. (tracing.stet)
 - **Each part has exactly one recorded maker.** It's the one in the plan that was built, and no later move changes it. Undo removes the whole robot. (family.stet, workshop.stet, game.stet)
-- **A robot accepts a chore only if its actual limbs reach the work.** The work has to be within the arm's length of the shoulder, whose height is set by the legs, and no nearer than the arm can fold. A child never declines a chore that it can reach. (reach.stet, game.stet)
+- **A robot accepts a chore only if its actual limbs reach the work.** The work has to be within the arm's length of the shoulder, whose height is set by the legs, and no nearer than the arm can fold. A miss is measured to the millimeter, rounded up. A child does just the chores that it can reach, which are those that were foretold for its plan, and no chore is done twice. (reach.stet, game.stet)
 - **A plan is refused just when** it uses a robot that's retired, unborn, resting or too worn, or more spares than are left. The spares in the box and in the robots always come to five. The parent can always build the whole child, so you're never without a plan. (workshop.stet, game.stet)
+- **The move that's asked for is the move that's made.** A build, an elder's help or leaving the garden is recorded whenever the rules allow it, and otherwise nothing changes. The claims give all that each does to the family, its wear, the spares, the chores and the blooms. (game.stet, diary.stet)
+- **A game is lost with its last bloom, and won by leaving the fiftieth garden with one.** Each chore that's left wilts a bloom, and a child who does all three alone opens one, up to six. A generation whose chores were all done never costs a bloom. (game.stet)
+- **A save always replays.** It's a list of moves, and one that has been decoded is loaded just if the rules allow them all. No list makes a replay panic. Recording a move, Undo and trying again all leave a list that replays, as any method that's added will have to. Undo takes off just the last move, and trying again stops in the workshop of the generation that was asked for. (diary.stet)
+- **A happy accident** is just what's defined below, so a part with any error is never one. (family.stet)
+- **Some shape of robot can do all of a generation's chores.** That doesn't say that a family can breed it. (garden.stet)
+
+The proofs stop at the page, since no claim covers a view or play.stet. Most cover only calls that return, and only playing a move and replaying a save are proved never to panic.
 
 These are only tested.
 
-- All that the page draws and says, including that a drawn hand lands on the work or misses by the stated gap. A part's bend is only for looks, and comes from the eyes of the robots that handed it down.
-- Saving, Undo and two tabs at once. A save is a list of moves that's played again through the proved rules, and one that breaks them isn't loaded.
-- How blooms wilt and open, the wear from chores, that no chore is done twice, and what counts as a happy accident.
-- The balance. Some shape of robot can do all of each generation's chores. A family that's left alone fails within twelve generations. Of twenty sample families, a simple planning player wins with at least fifteen, and one that aims for perfect robots with none. It isn't known that every family can be won.
+- All that the page draws and says. It's proved that a drawing is given the hip, shoulder and arm that the rules use (figure.stet), but not that it draws them. So tests measure sample robots from the SVG on each screen, and follow a drawn arm to see that its hand lands on the work or misses by the stated gap. They also read back each maker's dots, the trace's tree, the records and the register. A part's bend is only for looks, and comes from the eyes of the robots that handed it down.
+- That each button asks for the right move, and that starting over asks first.
+- Writing a save as JSON, the browser's storage, two tabs at once, and that the page loads a save only through `diary.read`. play.stet also checks at run time that its save replayed, and panics if it didn't.
+- That old saves keep their meaning. A change to the rules or the chores would rewrite them, and `stet accept` wouldn't see that, so a test replays one whole saved game from golden/.
+- The balance. A family that's left alone fails within twelve generations. Of twenty sample families, a simple planning player wins with at least fifteen, and one that aims for perfect robots with none. It isn't known that every family can be won.
 
 ## Where the brief was silent
 
 - The founder is generation 0, so there are fifty children. It's a factory second, whose small flaws depend on the family's random number, as do the names and the places of the chores. Nothing else is random.
 - "Which ancestor" means one of the last five, since otherwise a well-rested founder could build everything for ever.
+- If the last bloom wilts in the fiftieth garden, the game is lost.
 - A happy accident is a part that comes out at exactly 0, from faults that pull at least 5 each way.
 
 ## The code
