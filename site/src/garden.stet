@@ -114,9 +114,6 @@ proof fn lands_in_the_ring(inner: Int, outer: Int, distance: Int, rise: Int, acr
   require 0 <= inner < distance <= outer and across >= 0
   require across * across <= distance * distance - rise * rise < (across + 1) * (across + 1)
   claim inner * inner <= across * across + rise * rise <= outer * outer
-
-  prove across <= distance
-  prove inner * inner <= (distance - 1) * (distance - 1)
 }
 
 // The founder is a factory second. Its ruler is a little long, which makes up for its wear at
