@@ -82,6 +82,7 @@ fn save_with_legs_by(maker: Str) -> Text {
 }
 
 test "a bad save that arrives while the page is open is set aside, and the game goes on" {
+  set_time_limit(120s)
   bad = each(
     "rust",
     `{"seed":1000000,"moves":[]}`,

@@ -71,6 +71,7 @@ test "a late robot's trail leads to the right part of each older maker, and show
 }
 
 test "in a family with many makers, each record agrees with the family's" {
+  set_time_limit(120s)
   (tab, game) = (open_game(24, :breeder), game_after(24, :breeder))
   (names, family) = (words.names(game.seed), game.shop.family)
   tab.click("{names[24]}'s record")

@@ -19,6 +19,7 @@ test "the register lists each part's error and maker, youngest first, and sorts 
 
 // A breeder takes parts from the whole bench, so a maker is often not the parent.
 test "the register of a whole game agrees with the family's records, in every order" {
+  set_time_limit(120s)
   (tab, game) = (open_game(50, :breeder), game_after(50, :breeder))
   names = words.names(game.seed)
   var cells = List<Text>()

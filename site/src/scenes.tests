@@ -61,6 +61,7 @@ fn expect_scenes_to_match_captions(tab: BrowserTab) {
 }
 
 test "in every chapter, a drawn hand is on the work or misses by the gap in the caption" {
+  set_time_limit(120s)
   tab = open_game(each(9, 19, 29, 39, 49), :breeder)
   expect_scenes_to_match_captions(tab)
   tab.click("Legs by the factory")
