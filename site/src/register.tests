@@ -39,3 +39,10 @@ test "the register of a whole game agrees with the family's records, in every or
       == errors.map(error => words.measurement(kind, error))
   }
 }
+
+test "on a laptop, each part's maker can be seen in the register" {
+  tab = open_game(3)
+  tab.resize(1280, 800)
+  tab.click("Register")
+  expect not tab.overflows_horizontally(css("td:has(.part)"))
+}
