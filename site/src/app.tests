@@ -1,5 +1,5 @@
-import test_tabs { css, open_blank_tab, open_tab }
-import ./visit { go_on, open_game }
+import test_tabs { css, open_blank_tab, open_tab, wait }
+import ./visit { expect_words_to_fit, go_on, open_game, windows }
 
 with test_tabs
 
@@ -115,4 +115,19 @@ test "when two tabs build at once, the first child stands and the save still loa
 test "no run of clicks makes the page panic" {
   set_time_limit(120s)
   open_game(each(0, 5)).run_random_steps(60)
+}
+
+test "no words are cut off, on any screen in any size of window" {
+  set_time_limit(120s)
+  (width, height) = windows[each(0..windows.size)]
+  tab = open_game(19, :perfectionist)
+  tab.resize(width, height)
+  expect_words_to_fit(tab)
+  for target in [css(".go-on"), "Album", "Register", "Workshop", css(".go-on"), "How to play"] {
+    tab.click(target)
+    wait(1s)
+    expect_words_to_fit(tab)
+  }
+
+  expect tab.count(css(".ending")) == 1
 }
