@@ -1,7 +1,8 @@
 // The register: a table of every robot, with the error and the maker of each part.
 import fields
-import extra/data_table
+import extra/data_table { Query }
 import ./badges { FactoryTag, NameTag }
+import ./garden { last_generation }
 import ./parts { Kind }
 import ./play
 import ./record
@@ -36,6 +37,9 @@ fn entry(generation: Size) -> Entry {
 }
 
 pub view Register() {
+  // One page holds the whole family. A table without pages has columns of a fixed width, which
+  // would cut off the makers.
+  var query = Query { page_size: last_generation + 1 }
   live entries = List.filled_by(play.game.youngest() + 1, generation => entry(generation))
   live columns = [
     data_table.column("name", "Robot"),
@@ -47,8 +51,9 @@ pub view Register() {
     @entries,
     row => "{row.generation}",
     @columns,
+    @query,
     default_sort: "-generation",
-    is_paged: false,
+    on.query: @query = value,
   )
 
   <div class="register">
