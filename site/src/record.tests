@@ -106,3 +106,13 @@ test "Older and Younger stop at the ends of the family, and Escape closes the re
   tab.click("Parsnip's record")
   expect tab.texts(css(".sitter small")) == ["Generation 1"]
 }
+
+test "on a phone, the open branches of a trail can be read" {
+  tab = open_game(6)
+  tab.resize(360, 740)
+  go_on(tab)
+  tab.click("Trace its errors")
+  tab.click(css("[role=treeitem]", showing: "measured with Crank's ruler arm"))
+  tab.click(css("[role=treeitem]", showing: "judged by Thistle's eye"))
+  expect not tab.overflows_horizontally(css(".trail span"))
+}
