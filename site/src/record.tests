@@ -1,5 +1,5 @@
 import test_tabs { BrowserTab, css, role }
-import ./visit { game_after, go_on, open_game }
+import ./visit { expect_words_to_fit, game_after, go_on, open_game, windows }
 
 with test_tabs
 
@@ -115,4 +115,28 @@ test "on a phone, the open branches of a trail can be read" {
   tab.click(css("[role=treeitem]", showing: "measured with Crank's ruler arm"))
   tab.click(css("[role=treeitem]", showing: "judged by Thistle's eye"))
   expect not tab.overflows_horizontally(css(".trail span"))
+}
+
+// Every body in this family is made by its owner's parent, so no trail is longer.
+test "a trail of fifty generations can be read all the way back, in any size of window" {
+  set_time_limit(120s)
+  (width, height) = windows[each(0..windows.size)]
+  tab = open_game(49, :breeder)
+  tab.resize(width, height)
+  go_on(tab)
+  tab.click("Trace its errors")
+  choose_part(tab, "Body")
+  tab.focus(css(".trail"))
+  for depth in 1..=50 {
+    // The first press opens a branch, and the second goes into it.
+    tab.press("right")
+    tab.press("right")
+    if depth % 5 == 0 { expect_words_to_fit(tab) }
+  }
+
+  end = "[role=treeitem][aria-level='51']"
+  expect tab.texts(css(end)) == ["+3 as it came from the factory"]
+  (words, box) = (tab.bounding_box(css("{end} .tree-label")), tab.bounding_box(css(".trail")))
+  expect box.x <= words.x and words.x + words.width <= box.x + box.width
+  expect box.y <= words.y and words.y + words.height <= box.y + box.height
 }
