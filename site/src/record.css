@@ -28,6 +28,11 @@
 
 .trail { max-height: 18rem; border: 1px solid var(--rule); border-radius: 0.5rem; }
 
+/* A trail can be fifty deep, so its indents share a part of the width, and its words wrap. */
+.trail :global(.tree-row) { --trail-indent: calc(var(--depth) * min(1rem, 40% / var(--deepest))); height: auto; padding-block: 0.25rem; }
+.trail :global(.tree-arrow) { --depth: 0; margin-inline-start: var(--trail-indent); }
+.trail :global(.tree-text), .trail :global(.tree-label) { white-space: normal; }
+
 @media (max-width: 700px) {
   .record { grid-template-columns: minmax(0, 1fr); align-content: start; gap: 0.5rem; height: calc(100dvh - 1rem); padding: 0.8rem; }
   .photo { width: 9rem; }

@@ -116,12 +116,16 @@ view Trail(generation: Size) {
   var open_ids = List<Text>()
   live items = branches("", generation, @kind, @open_ids)
 
+  // An id has one digit for each level of the tree.
+  live deepest = @open_ids.map(id => id.size).max() else 1
+
   <h3>"Where the error came from"</h3>
   if @items.is_empty() {
     <p class="muted">"There's no error to trace."</p>
   } else {
     <tree_view.Tree
       class="trail"
+      style.--deepest={@deepest}
       items={@items}
       label="Sources of the error"
       open={@open_ids}

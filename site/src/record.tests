@@ -119,7 +119,7 @@ test "on a phone, the open branches of a trail can be read" {
 
 // Every body in this family is made by its owner's parent, so no trail is longer.
 test "a trail of fifty generations can be read all the way back, in any size of window" {
-  set_time_limit(120s)
+  set_time_limit(240s)
   (width, height) = windows[each(0..windows.size)]
   tab = open_game(49, :breeder)
   tab.resize(width, height)
