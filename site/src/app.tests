@@ -1,5 +1,5 @@
 import test_tabs { css, open_blank_tab, open_tab, wait }
-import ./visit { expect_words_to_fit, go_on, open_game, windows }
+import ./visit { expect_words_to_fit, go_on, open_game, save_after, windows }
 
 with test_tabs
 
@@ -110,6 +110,15 @@ test "when two tabs build at once, the first child stands and the save still loa
   expect tab.is_visible("Meet Parsnip") and tab.is_visible("1 spare left")
   tab.reload()
   expect tab.is_visible("Meet Parsnip") and tab.is_visible("1 spare left")
+}
+
+test "New family, in a tab that has missed a whole game, doesn't erase that game" {
+  tab = open_game()
+  won = save_after(50, :breeder)
+  tab.store(:local, "family", won, is_heard: false)
+  tab.click("New family")
+  expect tab.stored(:local, "family") == won
+  expect tab.is_visible("Fifty generations, and still useful")
 }
 
 test "no run of clicks makes the page panic" {

@@ -2,17 +2,23 @@
 import json
 import test_tabs { BrowserTab, css, open_blank_tab, wait }
 import ./game { Game }
+import ./garden { Seed }
 import ./gardener
 
 // Opens family 0, whose founder has legs of +2, a work arm of −3, a ruler of +3, an eye of −4 and a
 // body of +3, after some generations have been played.
 pub fn open_game(generations: Int = 0, style: gardener.Style = :careless) -> BrowserTab {
-  var game = Game(0)
-  moves = gardener.play(edit game, style, generations)
   tab = open_blank_tab()
-  tab.store(:local, "family", `{"seed":0,"moves":` + json.encode(moves) + "}")
+  tab.store(:local, "family", save_after(generations, style))
   tab.visit("/")
   tab
+}
+
+// What the browser keeps of a game.
+pub fn save_after(generations: Int, style: gardener.Style, seed: Seed = 0) -> Text {
+  var game = Game(seed)
+  moves = gardener.play(edit game, style, generations)
+  "\{\"seed\":{seed},\"moves\":{json.encode(moves)}}"
 }
 
 // The game that `open_game` shows, for a test to compare the page with.
