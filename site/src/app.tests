@@ -121,6 +121,57 @@ test "New family, in a tab that has missed a whole game, doesn't erase that game
   expect tab.is_visible("Fifty generations, and still useful")
 }
 
+// Every kind of change to the save, as the generations to play first and then the clicks that make
+// it.
+const changes: List<(Int, List<Text>)> = [
+  (0, ["Build Parsnip"]),
+  (0, ["Build Parsnip", "Next generation"]),
+  (
+    3,
+    [
+      "Rest Parsnip",
+      "Build Teasel",
+      "Next generation",
+      "Build Thistle",
+      "Pick the tomato: ask Parsnip",
+    ],
+  ),
+  (3, ["Undo"]),
+  (3, ["New family", "Start over"]),
+  (7, ["Try again from generation 1"]),
+]
+
+test "a click changes no game but the one that its tab was showing" {
+  set_time_limit(120s)
+  (generations, clicks) = changes[each(0..changes.size)]
+  tab = open_game(generations)
+  for target in clicks[..clicks.size - 1] {
+    tab.click(target)
+    wait(1s)
+  }
+
+  // Another tab makes the same moves with family 5, whose rules would allow the last click too.
+  shown = tab.stored(:local, "family") else panic("the game wasn't saved")
+  other = shown.replace(`"seed":0`, `"seed":5`)
+  tab.store(:local, "family", other, is_heard: false)
+  tab.click(clicks[clicks.size - 1])
+  expect other != shown and tab.stored(:local, "family") == other
+
+  // The tab catches up.
+  after = tab.screen()
+  tab.reload()
+  expect tab.screen() == after
+}
+
+test "a yes is about the game that was showing when the question was asked" {
+  tab = open_game(3)
+  tab.click("New family")
+  other = save_after(9, :breeder, seed: 5)
+  tab.store(:local, "family", other)
+  tab.click("Start over")
+  expect tab.stored(:local, "family") == other and tab.is_visible("Generation 10 of 50")
+}
+
 test "no run of clicks makes the page panic" {
   set_time_limit(120s)
   open_game(each(0, 5)).run_random_steps(60)
