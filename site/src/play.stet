@@ -63,9 +63,21 @@ fn revise(revised: Plan) {
 
 pub fn ask(level: Level, elder: Size) { make(:help(level, elder)) }
 
-fn make(move: Move) {
+// Replaces the diary that the player was looking at. If another tab has changed it since, this tab
+// only catches up, and the result is false.
+fn save(shown: Diary, changed: Diary) -> ignorable Bool {
   @draft = none
-  @saved.change(it => it.record(move))
+  @saved.change(it => {
+    if it != shown { return false }
+    it = changed
+    true
+  })
+}
+
+fn make(move: Move) {
+  var changed = copy @saved.value
+  changed.record(move)
+  save(@saved.value, changed)
 }
 
 // Builds the child, or leaves the garden. One button does both, so this pauses afterward, or a
@@ -79,19 +91,22 @@ pub action go_on() {
 
 // Takes back the last move. If that built a child, its plan is put back on the bench.
 pub fn undo() {
-  undone = @saved.change(it => it.undo())
-  @draft = if undone is some(:build(plan)) { plan } else { none }
+  var changed = copy @saved.value
+  undone = changed.undo()
+  if save(@saved.value, changed) and undone is some(:build(plan)) { @draft = plan }
 }
 
 pub fn rewind_to(generation: Int) {
-  @draft = none
-  @saved.change(it => it.rewind_to(generation))
+  var changed = copy @saved.value
+  changed.rewind_to(generation)
+  save(@saved.value, changed)
 }
 
 pub action start_over() {
   skip if running
 
-  if @can_undo {
+  shown = copy @saved.value
+  if not shown.moves.is_empty() {
     detail = "This family and its album will be gone for good."
     is_sure = await dialog.confirm(
       "Start a new family?",
@@ -102,6 +117,5 @@ pub action start_over() {
     if not is_sure { return }
   }
 
-  @draft = none
-  @saved.set(Diary(any_seed()))
+  save(shown, Diary(any_seed()))
 }
