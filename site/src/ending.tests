@@ -1,4 +1,4 @@
-import test_tabs { css }
+import test_tabs { css, wait }
 import ./visit { go_on, open_game }
 
 with test_tabs
@@ -49,4 +49,20 @@ test "the ending counts an elder's help and a spare" {
   tab.click("Pick the tomato: ask Parsnip")
   while not tab.is_visible("The garden has gone to seed") { go_on(tab) }
   expect tab.texts(css(".stats dd")) == ["13 of 21", "1", "1", "1 of 5"]
+}
+
+// On this phone, Try again appears just where the gate's button was.
+test "a double tap on the last garden's gate erases nobody" {
+  tab = open_game(6)
+  tab.resize(375, 667)
+  go_on(tab)
+  tab.hover(css(".go-on"))
+  for _ in 0..2 {
+    tab.pointer_down()
+    tab.pointer_up()
+    wait(150ms)
+  }
+
+  tab.reload()
+  expect tab.is_visible("Generation 7 of 50") and tab.count(css(".group .robot")) == 8
 }
