@@ -4,6 +4,7 @@ import widgets/shortcuts { Command }
 import widgets/tabs
 import widgets/tooltips
 import ./album { Album }
+import ./diary
 import ./ending { Ending }
 import ./guide { Help }
 import ./helpers { Helpers }
@@ -14,6 +15,14 @@ import ./record { RecordDialog }
 import ./register { Register }
 import ./scenes { Scenes }
 import ./standing { Standing }
+
+// Nothing brings back what's dropped from the save, so a change that drops more than one move has
+// to be asked about first. The second claim stops any code from saving in another way.
+claim before play.save(shown, changed) {
+  diary.loses_at_most_one_move(shown, changed) or dialog.confirm returned true
+}
+
+claim never uses Storage.set except [play.save]
 
 table Screen | label: Str {
   workshop   | "Workshop"

@@ -121,3 +121,10 @@ proof fn replays_partway(seed: Seed, moves: [Move], count: Int) {
 
   if count < moves.size { replays_partway(seed, moves[..moves.size - 1], count) }
 }
+
+// Whether a change loses nothing but the last move, which the player can simply make again.
+pub spec fn loses_at_most_one_move(before: Diary, after: Diary) -> Bool {
+  before.moves.is_empty()
+    or (after.seed == before.seed
+      and before.moves[..before.moves.size - 1].is_prefix_of(after.moves))
+}
