@@ -138,7 +138,7 @@ const changes: List<(Int, List<Text>)> = [
   ),
   (3, ["Undo"]),
   (3, ["New family", "Start over"]),
-  (7, ["Try again from generation 1"]),
+  (7, ["Try again from generation 1", "Go back"]),
 ]
 
 test "a click changes no game but the one that its tab was showing" {

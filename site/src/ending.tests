@@ -12,13 +12,19 @@ test "a neglected line is warned, ends, and can be tried again" {
   expect tab.is_visible("The garden has gone to seed") and tab.count(css(".group .robot")) == 8
   expect tab.texts(css(".stats dd")) == ["13 of 21", "0", "1", "0 of 5"]
   tab.click("Try again from generation 1")
+  tab.click("Go back")
   expect tab.is_visible("Planning Parsnip") and tab.count(css(".bloom.open")) == 6
 }
 
-test "a retry goes back to the start of a chapter" {
+test "a retry asks first, and goes back to the start of a chapter" {
   tab = open_game(50, :perfectionist)
   expect tab.is_visible("The garden has gone to seed") and tab.is_visible("Generation 20 of 50")
   tab.click("Try again from generation 11")
+  expect tab.is_visible("Generations 11 to 20 will be gone from the album for good.")
+  tab.press("escape")
+  expect tab.is_visible("Generation 20 of 50")
+  tab.click("Try again from generation 11")
+  tab.click("Go back")
   expect tab.is_visible("Generation 11 of 50") and tab.is_visible("Planning Bolt")
 }
 

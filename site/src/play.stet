@@ -96,10 +96,21 @@ pub fn undo() {
   if save(@saved.value, changed) and undone is some(:build(plan)) { @draft = plan }
 }
 
-pub fn rewind_to(generation: Int) {
-  var changed = copy @saved.value
+pub action rewind_to(generation: Int) {
+  skip if running
+
+  shown = copy @saved.value
+  is_sure = await dialog.confirm(
+    "Go back to generation {generation}?",
+    detail: "Generations {generation} to {@game.youngest()} will be gone from the album for good.",
+    accept: "Go back",
+    is_destructive: true,
+  )
+  if not is_sure { return }
+
+  var changed = copy shown
   changed.rewind_to(generation)
-  save(@saved.value, changed)
+  save(shown, changed)
 }
 
 pub action start_over() {
