@@ -1,4 +1,4 @@
-import test_tabs { css, open_blank_tab, open_tab, wait }
+import test_tabs { BrowserTab, css, open_blank_tab, open_tab, wait }
 import ./visit { expect_words_to_fit, go_on, open_game, save_after, windows }
 
 with test_tabs
@@ -170,6 +170,23 @@ test "a yes is about the game that was showing when the question was asked" {
   tab.store(:local, "family", other)
   tab.click("Start over")
   expect tab.stored(:local, "family") == other and tab.is_visible("Generation 10 of 50")
+}
+
+// Holds a key for two seconds.
+fn hold(tab: BrowserTab, key: Str) {
+  tab.key_down(key)
+  for _ in 0..40 {
+    wait(50ms)
+    tab.key_repeat(key)
+  }
+
+  tab.key_up(key)
+}
+
+test "holding U takes back one move, and not the whole game" {
+  tab = open_game(12, :breeder)
+  hold(tab, "u")
+  expect tab.texts(css(".generation span")) == ["Generation 12 of 50"]
 }
 
 test "no run of clicks makes the page panic" {
