@@ -189,6 +189,29 @@ test "holding U takes back one move, and not the whole game" {
   expect tab.texts(css(".generation span")) == ["Generation 12 of 50"]
 }
 
+test "holding a key does just what one press does" {
+  set_time_limit(120s)
+  (generations, target, key) = each(
+    (3, ".go-on", "u"),
+    (3, ".go-on", "b"),
+    (3, ".go-on", "enter"),
+    (3, ".go-on", "space"),
+    (3, "[aria-label=Undo]", "enter"),
+    (3, "[aria-label=Undo]", "space"),
+    (3, "[aria-label='New family']", "enter"),
+    (7, ".epilogue .primary", "enter"),
+  )
+  saves = [false, true].map(is_held => {
+    tab = open_game(generations)
+    tab.focus(css(target))
+    if is_held { hold(tab, key) } else { tab.press(key) }
+    wait(1s)
+    tab.stored(:local, "family")
+  })
+
+  expect saves[0] == saves[1]
+}
+
 test "no run of clicks makes the page panic" {
   set_time_limit(120s)
   open_game(each(0, 5)).run_random_steps(60)
