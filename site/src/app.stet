@@ -54,11 +54,14 @@ fn perform(chosen: Action) {
   }
 }
 
+fn press(key: KeyEvent) {
+  // There's no Redo, so a key that's held mustn't run on through the game.
+  if key.repeat { return }
+  if @listener.press(key, commands) is some(chosen) { perform(chosen) }
+}
+
 view Page() {
-  <div
-    class="page light"
-    on.keydown={if @listener.press(event, commands) is some(chosen) { perform(chosen) }}
-  >
+  <div class="page light" on.keydown={press(event)}>
     <header class="masthead">
       <h1>"The Robot's Slightly Worse Child"</h1>
       <Standing/>
