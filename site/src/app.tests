@@ -212,6 +212,13 @@ test "holding a key does just what one press does" {
   expect saves[0] == saves[1]
 }
 
+test "U keeps the plan when there's nothing to undo" {
+  tab = open_game()
+  tab.click("Eye by the factory")
+  tab.press("u")
+  expect tab.is_checked("Eye by the factory")
+}
+
 test "no run of clicks makes the page panic" {
   set_time_limit(120s)
   open_game(each(0, 5)).run_random_steps(60)
