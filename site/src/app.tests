@@ -219,6 +219,27 @@ test "U keeps the plan when there's nothing to undo" {
   expect tab.is_checked("Eye by the factory")
 }
 
+test "a key does what its button does, and nothing if that's disabled or out of sight" {
+  set_time_limit(120s)
+  (key, button) = each(("u", "[aria-label=Undo]"), ("b", ".go-on"))
+  (generations, place) = (each(0, 2, 7), each("Workshop", "Album"))
+  screens = [false, true].map(is_by_key => {
+    tab = open_game(generations)
+    if generations < 7 { tab.click("Eye by the factory") }
+    tab.click(place)
+    if is_by_key {
+      tab.press(key)
+    } else if tab.count(css("{button}:enabled")) == 1 {
+      tab.click(css(button))
+    }
+
+    wait(1s)
+    tab.screen()
+  })
+
+  expect screens[0] == screens[1]
+}
+
 test "no run of clicks makes the page panic" {
   set_time_limit(120s)
   open_game(each(0, 5)).run_random_steps(60)
