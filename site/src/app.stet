@@ -46,7 +46,7 @@ fn perform(chosen: Action) {
   match chosen {
     :go_on => if @screen == :workshop { play.go_on() }
     :help => @shows_help = true
-    :undo => {
+    :undo => if play.can_undo {
       // The workshop is where an undone move shows.
       @screen = :workshop
       play.undo()
