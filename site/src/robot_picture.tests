@@ -1,6 +1,9 @@
 import test_tabs { BrowserTab, css }
-import ./parts { PerPart }
-import ./visit { go_on, numbers, open_game }
+import ./game { Game }
+import ./garden { Seed }
+import ./gardener
+import ./parts { Kind, PerPart }
+import ./visit { go_on, numbers, open_game, open_save, save_of }
 
 with test_tabs
 
@@ -88,4 +91,24 @@ test "the ending, the album and a record draw each robot with its own measuremen
   expect measure(tab, ".flip-book") == line[3]
   tab.click(css(".photo", showing: "Thistle"))
   expect measure(tab, ".sitter") == line[5]
+}
+
+// Each family is bred for a while and then neglected, until every part has run out to a limit.
+test "robots are drawn to measure all the way out to both limits of every part" {
+  set_time_limit(120s)
+  (seed, bred, limits) = each(
+    (Seed(6), 4, PerPart { legs: -80, arm: 80, ruler: 80, eye: -80, body: 80 }),
+    (Seed(29), 12, PerPart { legs: 80, arm: -80, ruler: -80, eye: 80, body: -80 }),
+  )
+  var game = Game(seed)
+  var moves = gardener.play(edit game, :breeder, bred)
+  moves.append(gardener.play(edit game, :careless))
+  robots = game.shop.family.robots
+  expect Kind.all.all(kind => robots.any(robot => robot.shape.at(kind) == limits.at(kind)))
+
+  tab = open_save(save_of(seed, moves))
+  for generation, robot in robots {
+    expect measure(tab, ".group > :nth-child({generation + 3})")
+      == parts.per_part(kind => F64(robot.shape.at(kind)))
+  }
 }

@@ -1,15 +1,19 @@
 // Ways for the page tests to open a game, and to move it on.
 import json
 import test_tabs { BrowserTab, css, open_blank_tab, wait }
-import ./game { Game }
+import ./game { Game, Move }
 import ./garden { Seed }
 import ./gardener
 
 // Opens family 0, whose founder has legs of +2, a work arm of −3, a ruler of +3, an eye of −4 and a
 // body of +3, after some generations have been played.
 pub fn open_game(generations: Int = 0, style: gardener.Style = :careless) -> BrowserTab {
+  open_save(save_after(generations, style))
+}
+
+pub fn open_save(save: Str) -> BrowserTab {
   tab = open_blank_tab()
-  tab.store(:local, "family", save_after(generations, style))
+  tab.store(:local, "family", save)
   tab.visit("/")
   tab
 }
@@ -17,7 +21,10 @@ pub fn open_game(generations: Int = 0, style: gardener.Style = :careless) -> Bro
 // What the browser keeps of a game.
 pub fn save_after(generations: Int, style: gardener.Style, seed: Seed = 0) -> Text {
   var game = Game(seed)
-  moves = gardener.play(edit game, style, generations)
+  save_of(seed, gardener.play(edit game, style, generations))
+}
+
+pub fn save_of(seed: Seed, moves: List<Move>) -> Text {
   "\{\"seed\":{seed},\"moves\":{json.encode(moves)}}"
 }
 
