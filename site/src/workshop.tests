@@ -1,6 +1,8 @@
 const founder: Shape = PerPart { legs: 1, arm: 0, ruler: 8, eye: -4, body: 0 }
 
-fn after(generations: Int) -> Workshop {
+type Generations = Int where 0 <= it <= 50
+
+fn after(generations: Generations) -> Workshop {
   var shop = Workshop(founder)
   for _ in 0..generations { shop.build(shop.parents_plan()) }
   shop
