@@ -101,6 +101,17 @@ test "a bad save that arrives while the page is open is set aside, and the game 
   expect tab.is_visible("Planning Fennel") and tab.stored(:local, "family.unread") == bad
 }
 
+test "while storage is full the game goes on with a warning, and is saved once there's room" {
+  tab = open_game(2)
+  tab.set_storage_full(true)
+  for _ in 0..3 { go_on(tab) }
+  expect tab.is_visible("Meet Teasel")
+  expect tab.has_text(css("body"), "Your changes couldn't be saved on this device.")
+  tab.set_storage_full(false)
+  go_on(tab)
+  expect tab.stored(:local, "family") == save_after(4, :careless)
+}
+
 test "when two tabs build at once, the first child stands and the save still loads" {
   tab = open_game()
   tab.click("Legs by the factory")
