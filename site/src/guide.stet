@@ -60,15 +60,15 @@ pub view Help<T: Copy + Equal + Owned>(commands: [shortcuts.Command<T>], on.clos
       <li><b>"Wear. "</b>"Each notch of wear takes one off."</li>
     </ul>
     <p>
-      "The workbench trims any error to {parts.max_error}. When large errors cancel exactly, that's a happy accident ★, and it goes in the album."
+      "Halves round toward zero, and the workbench trims any error to {parts.max_error}. When large errors cancel exactly, that's a happy accident ★, and it goes in the album."
     </p>
     <h3>"Wear, rest and spares"</h3>
     <p>
-      "The last {bench_size} robots can build. Each part or chore adds a notch of wear, and nobody works past {max_wear}. One robot a generation can rest, which takes all its wear away. You have {starting_spares} perfect spares for the whole game."
+      "The last {bench_size} robots can build. Each part or chore adds a notch of wear, and nobody works past {max_wear}. One robot a generation can rest, which takes all its wear away, but it can't build or help meanwhile. You have {starting_spares} perfect spares for the whole game."
     </p>
     <h3>"Chores and blooms"</h3>
     <p>
-      "A robot accepts a chore only if the work lies in the ring that its hand can reach. An elder can take one over, for {helping_wear} notches of wear. Each chore left undone wilts one of your {max_blooms} blooms, and a child who does all three alone brings one back."
+      "A robot accepts a chore only if the work lies in the ring that its hand can reach. An elder can take one over, for {helping_wear} notches of wear. Each chore left undone wilts one of your {max_blooms} blooms, and a child who does all three alone brings one back. If the last bloom wilts, even in the fiftieth garden, the game is lost."
     </p>
     <p>
       "The garden changes as the years go by, and a perfect robot won't suit it for long. Breed the faults that you need."

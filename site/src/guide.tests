@@ -10,6 +10,13 @@ test "the advice starts with the story, and then announces each chapter ahead of
   expect open_game(49, :breeder).texts(css(".advice b")) == ["The Night Garden"]
 }
 
+test "the help says how a game is won and how it's lost" {
+  tab = open_game()
+  tab.click("How to play")
+  expect tab.has_text(css(".help"), "Last for fifty generations, and you've won.")
+  expect tab.has_text(css(".help"), "If the last bloom wilts, even in the fiftieth garden")
+}
+
 test "the keys do what the help says, but not from behind a dialog or the album" {
   tab = open_game()
   tab.press("?")
