@@ -6,7 +6,7 @@ A little gardening robot wears out, so it measures itself and builds a child, us
 - **In the garden,** the child does whichever of three chores it can reach, and you can ask elders to do the rest. A chore that's left wilts one of six blooms, and the line ends with the last. The garden changes every ten generations, so you have to breed the faults that it needs.
 - **The album** shows the family growing stranger, and stars the parts whose errors cancelled. Open a photograph to trace any error back to the factory. The register lists every part's maker.
 
-The game is saved in the browser, and any move can be undone. The **?** button has the rules in full.
+The game is saved in the browser after each move, and any move can be undone. There's no Redo. Starting over and trying again from an earlier generation can't be undone, so they ask first. The **?** button has the rules in full.
 
     stet run --watch    # serves it at http://127.0.0.1:8080
     stet test           # needs Node 22.15 or later, and Chromium
@@ -27,25 +27,29 @@ These are proved for every game. The files are in site/src.
 - **The move that's asked for is the move that's made.** A build, an elder's help or leaving the garden is recorded whenever the rules allow it, and otherwise nothing changes. The claims give all that each does to the family, its wear, the spares, the chores and the blooms. (game.stet, diary.stet)
 - **A game is lost with its last bloom, and won by leaving the fiftieth garden with one.** Each chore that's left wilts a bloom, and a child who does all three alone opens one, up to six. A generation whose chores were all done never costs a bloom. (game.stet)
 - **A save always replays.** It's a list of moves, and one that has been decoded is loaded just if the rules allow them all. No list makes a replay panic. Recording a move, Undo and trying again all leave a list that replays, as any method that's added will have to. Undo takes off just the last move, and trying again stops in the workshop of the generation that was asked for. (diary.stet)
+- **No change to the save drops more than its last move, unless you've just said yes to a question.** That covers every button and key, and none of them can save in another way. The question's words are only tested. (app.stet)
 - **A happy accident** is just what's defined below, so a part with any error is never one. (family.stet)
 - **Some shape of robot can do all of a generation's chores.** That doesn't say that a family can breed it. (garden.stet)
 
-The proofs stop at the page, since no claim covers a view or play.stet. Most cover only calls that return, and only playing a move and replaying a save are proved never to panic.
+Apart from the rule about asking, the proofs stop at the page, and no claim covers what a view draws. Most cover only calls that return, and only playing a move and replaying a save are proved never to panic.
 
 These are only tested.
 
-- All that the page draws and says. It's proved that a drawing is given the hip, shoulder and arm that the rules use (figure.stet), but not that it draws them. So tests measure sample robots from the SVG on each screen, and follow a drawn arm to see that its hand lands on the work or misses by the stated gap. They also read back each maker's dots, the trace's tree, the records and the register. A part's bend is only for looks, and comes from the eyes of the robots that handed it down.
-- That each button asks for the right move, and that starting over asks first.
+- All that the page draws and says. It's proved that a drawing is given the hip, shoulder and arm that the rules use (figure.stet), but not that it draws them. So tests measure sample robots from the SVG on each screen, out to both limits of every part, and follow a drawn arm to see that its hand lands on the work or misses by the stated gap. They also read back each maker's dots, the trace's tree, the records and the register, and see that no words are cut off in four sizes of window. A part's bend is only for looks, and comes from the eyes of the robots that handed it down.
+- That each button and key asks for the right move, and that a key that's held acts just once.
+- That a click changes only the game that its tab was showing. If another tab has played on, the click just brings this one up to date.
 - Writing a save as JSON, the browser's storage, two tabs at once, and that the page loads a save only through `diary.read`. play.stet also checks at run time that its save replayed, and panics if it didn't.
 - That old saves keep their meaning. A change to the rules or the chores would rewrite them, and `stet accept` wouldn't see that, so a test replays one whole saved game from golden/.
-- The balance. A family that's left alone fails within twelve generations. Of twenty sample families, a simple planning player wins with at least fifteen, and one that aims for perfect robots with none. It isn't known that every family can be won.
+- The balance. A family that's left alone fails within twelve generations. Of twenty sample families, a simple planning player wins with at least fifteen, and one that aims for perfect robots with none. A search that was run once, on today's rules, found a way to win with each of the million families. No test repeats it.
 
 ## Where the brief was silent
 
 - The founder is generation 0, so there are fifty children. It's a factory second, whose small flaws depend on the family's random number, as do the names and the places of the chores. Nothing else is random.
 - "Which ancestor" means one of the last five, since otherwise a well-rested founder could build everything for ever.
 - If the last bloom wilts in the fiftieth garden, the game is lost.
-- A happy accident is a part that comes out at exactly 0, from faults that pull at least 5 each way.
+- A plan isn't saved until it's built, and nor is a first visit's family until its first move.
+- A save that can't be read is set aside under the key `family.unread`, and a new family starts without a message.
+- A happy accident is a part that comes out at exactly 0, from faults that pull at least 5 each way. The ending counts those parts, and the album's switch counts the robots that have any.
 
 ## The code
 
