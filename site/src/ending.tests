@@ -57,8 +57,8 @@ test "the ending counts an elder's help and a spare" {
   expect tab.texts(css(".stats dd")) == ["13 of 21", "1", "1", "1 of 5"]
 }
 
-// On this phone, Try again appears just where the gate's button was.
-test "a double tap on the last garden's gate erases nobody" {
+// In this window, Try again appears just where the gate's button was.
+test "a stray second click after the last garden's gate erases nobody" {
   tab = open_game(6)
   tab.resize(375, 667)
   go_on(tab)
