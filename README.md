@@ -48,8 +48,16 @@ These are only tested.
 - "Which ancestor" means one of the last five, since otherwise a well-rested founder could build everything for ever.
 - If the last bloom wilts in the fiftieth garden, the game is lost.
 - A plan isn't saved until it's built, and nor is a first visit's family until its first move.
-- A save that can't be read is set aside under the key `family.unread`, and a new family starts without a message.
-- A happy accident is a part that comes out at exactly 0, from faults that pull at least 5 each way. The ending counts those parts, and the album's switch counts the robots that have any.
+- If the page opens on a save that it can't read, a new family starts, and a message says so until it's dismissed or a move is made, in any tab. The old text is set aside under the key `family.unread` at the next save. A bad save that arrives while a game is open gets no message, since that game goes on.
+- A happy accident is a part that comes out at exactly 0, from faults that pull at least 5 each way. The ending and the album's switch both count those parts. If fewer robots have them, the switch gives that number too.
+
+## What the page has to show
+
+- Each maker that has a disabled choice has the reason written under it: resting, too worn, or no spares left. No mouse is needed.
+- In a window of 1024 by 640 or more, the three verdicts, the choices for legs and work arm, and Build are in sight together, and none covers another.
+- A chore's picture shows the hand, just where the measurements put it. Every miss is marked at the work, however small it is.
+- A name tag has the color of the parts that its robot makes. The help and an early tip say so.
+- No caption appears more than twice in an album, or twice among ten generations in a row. Each is true of its robot, and doesn't change as later robots are built.
 
 ## The code
 
