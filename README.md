@@ -68,5 +68,5 @@ It uses Stet's look, tabs, dialogs, tooltips, shortcuts, icons, tree_view and da
 - data_table, for the workshop's board, which is five groups of radio buttons and has nothing to sort.
 - extra/undo, since the saved list of moves is already a history, and one that outlasts a reload.
 - menus, since seeing every maker's result side by side is the point of the board, and a select would hide them.
-- toasts, since each result stays on the screen until the player moves on.
+- toasts, since each result stays on the screen until the player moves on. The message about an unreadable save is the look's alert, since a toast that stays would float over Build or the choices, and a move can't take a plain toast away.
 - zoomable, since every drawing fits its frame.

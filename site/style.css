@@ -34,6 +34,9 @@ dialog { border: 2px solid var(--ink); border-radius: 1rem; background: var(--sh
 .tools { display: flex; }
 .masthead [role="tablist"] { border: 0; }
 
+.lost-save { display: flex; align-items: center; justify-content: space-between; gap: 0.7rem; padding-block: 0.25rem; }
+.lost-save button { flex: none; }
+
 .play {
   display: grid;
   grid-template: "nursery scenes" auto "nursery board" 1fr / 17.5rem minmax(0, 1fr);

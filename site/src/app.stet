@@ -76,6 +76,7 @@ view Page() {
       </tabs.Tabs>
       <Tools/>
     </header>
+    if play.tells_of_lost_save { <LostSave/> }
     <main>
       <tabs.Panel id="screens">
         match @screen {
@@ -92,6 +93,13 @@ view Page() {
     <RecordDialog/>
     <dialog.ConfirmDialog/>
     <tooltips.Tooltips/>
+  </div>
+}
+
+view LostSave() {
+  <div class="alert warning lost-save" role="alert">
+    <span>"Your saved family couldn't be read, so a new one has started."</span>
+    <button class="small" on.click={play.dismiss_lost_save()}>"Dismiss"</button>
   </div>
 }
 

@@ -22,6 +22,19 @@ live saved = storage.slot(
   on.outside_change: @draft = none,
 )
 
+// Whether to tell the player that the page opened on a save that it couldn't read. One that arrives
+// later isn't mentioned, since the game goes on.
+pub var tells_of_lost_save = @saved.is_unreadable
+
+pub fn dismiss_lost_save() { @tells_of_lost_save = false }
+
+// The move may be another tab's, and undoing it doesn't bring the message back.
+task dismiss_at_first_move {
+  run while @can_undo
+
+  dismiss_lost_save()
+}
+
 pub live game = @saved.value.replay() else panic("a diary holds only moves that were allowed")
 pub live names = words.names(@game.seed)
 pub live is_planning = @game.phase == :workshop
