@@ -16,13 +16,15 @@ pub view Album() {
   var is_happy_only = false
   live everyone = List.filled_by(play.game.youngest() + 1, generation => Size(generation))
   live happy = @everyone.filter(generation => not happy_accidents(generation).is_empty())
+  live happy_parts = play.game.shop.family.happy_parts()
+  live among = if @happy.size < @happy_parts { ", in {@happy.size.with_noun("robot")}" } else { "" }
   live shown = if @is_happy_only { @happy } else { @everyone }
 
   <div class="album">
     if @everyone.size > 1 { <FlipBook key={@everyone.size}/> }
     <label class="happy-only">
       <input type="checkbox" role="switch" checked={edit @is_happy_only}/>
-      "Only the happy accidents ({@happy.size})"
+      "Only the happy accidents ({@happy_parts}{@among})"
     </label>
     for chapter in Chapter.all {
       members = @shown.filter(generation => garden.chapter_of(generation) == chapter)

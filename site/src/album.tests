@@ -1,5 +1,6 @@
 import test_tabs { BrowserTab, css, wait }
-import ./visit { go_on, open_game }
+import ./garden { Seed }
+import ./visit { go_on, open_game, open_save, save_after }
 
 with test_tabs
 
@@ -35,6 +36,27 @@ test "a happy accident is starred in the workshop, and remembered in the album" 
   expect tab.count(css(".lucky")) == 1 and tab.attribute(css(".chart-arm .lucky"), "cx") == "200"
   tab.click(css(".photo"))
   expect tab.texts(css("[aria-selected=true] .part-tab small")) == ["Work arm"]
+}
+
+test "the switch counts parts, as the ending does, and gives the robots too if they're fewer" {
+  (seed, count, label, photo) =
+    each((Seed(176), "3", "3, in 1 robot", "no. 7"), (Seed(0), "1", "1", "no. 2"))
+  tab = open_save(save_after(50, :careless, seed: seed))
+  expect tab.is_visible("Generation 7 of 50") and tab.texts(css(".stats dd"))[2] == count
+  tab.click("Open the album")
+  tab.click("Only the happy accidents ({label})")
+  expect tab.texts(css(".photo small")) == [photo]
+}
+
+test "in a whole game, the ending and the switch both count the charts' gold dots" {
+  set_time_limit(120s)
+  (seed, dots, robots, label) = each((Seed(0), 7, 7, "7"), (Seed(14), 10, 9, "10, in 9 robots"))
+  tab = open_save(save_after(50, :breeder, seed: seed))
+  expect tab.texts(css(".stats dd"))[2] == "{dots}"
+  tab.click("Open the album")
+  expect tab.count(css(".lucky")) == dots
+  tab.click("Only the happy accidents ({label})")
+  expect tab.count(css(".photo")) == robots and tab.count(css(".sticker")) == robots
 }
 
 test "a chart follows its part's error down the generations" {

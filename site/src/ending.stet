@@ -12,7 +12,6 @@ const least_rewind = 5
 
 pub view Ending(on.open_album) {
   live last = play.game.youngest()
-  live family = play.game.shop.family
   live is_won = play.game.phase == :flourished
   live retry_from = garden.chapter_of(@last - least_rewind).first_generation()
 
@@ -42,7 +41,7 @@ pub view Ending(on.open_album) {
         </div>
         <div>
           <dt>"Happy accidents"</dt>
-          <dd>"{@family.robots.sum(robot => @family.happy_accidents(robot).size)}"</dd>
+          <dd>"{play.game.shop.family.happy_parts()}"</dd>
         </div>
         <div>
           <dt>"Spares used"</dt>

@@ -80,6 +80,13 @@ pub fn Family.happy_accidents(self, robot: Robot) -> List<Kind> {
   Kind.all.filter(kind => @causes(robot.origins.at(kind), kind)?.cancel() else false)
 }
 
+// How many parts in the whole family are happy accidents. The album and the ending both show this.
+pub fn Family.happy_parts(self) -> Int {
+  claim result == @robots.sum(robot => Kind.all.count(kind => @happy_accidents(robot).has(kind)))
+
+  @robots.sum(robot => @happy_accidents(robot).size)
+}
+
 // The faults add up to nothing, though they pull at least 5 each way.
 spec fn pull_evenly(causes: Causes) -> Bool {
   causes.copied + causes.ruler + causes.eye + causes.wear == 0
