@@ -1,6 +1,6 @@
-.bench { align-items: start; padding-bottom: 0.4rem; }
+.bench { align-items: stretch; padding-bottom: 0.4rem; }
 
-.ancestor { display: grid; justify-items: center; gap: 3px; min-width: 0; font-size: 0.85rem; }
+.ancestor { display: flex; flex-direction: column; align-items: center; gap: 3px; min-width: 0; font-size: 0.85rem; }
 .sitting, .spares svg { width: min(100%, 4.6rem); }
 .sitting { padding: 0; border-radius: 0.5rem; }
 .sitting:hover { background: #fdf0c8; }

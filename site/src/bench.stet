@@ -6,17 +6,20 @@ import ./play
 import ./record
 import ./robot_picture { Portrait }
 import ./words
-import ./workshop
+import ./workshop { Maker }
 
-pub view Bench(children: view()) {
+// `foot` is drawn at the bottom of each maker's place.
+pub view Bench(children: view(), foot: view(Maker)) {
   <div class="board-row bench">
     <div class="board-label">children()</div>
-    for robot in play.game.bench() key robot { <Ancestor robot={robot}/> }
-    <Spares/>
+    for robot in play.game.bench() key robot {
+      <Ancestor robot={robot}>foot(:robot(robot))</Ancestor>
+    }
+    <Spares>foot(:factory)</Spares>
   </div>
 }
 
-view Ancestor(robot: Size) {
+view Ancestor(robot: Size, children: view()) {
   live name = play.names[robot]
   live built = play.game.robot(robot)
   live is_resting = (if play.is_planning { play.plan.resting } else { play.game.resting }) == robot
@@ -42,6 +45,7 @@ view Ancestor(robot: Size) {
     </small>
     <WearMeter robot={robot}/>
     if play.is_planning { <RestButton robot={robot}/> }
+    children()
   </div>
 }
 
@@ -89,7 +93,7 @@ view RestButton(robot: Size) {
   }
 }
 
-view Spares() {
+view Spares(children: view()) {
   live left = play.game.shop.spares
     - if play.is_planning { play.plan.jobs_for(:factory) } else { 0 }
 
@@ -105,5 +109,6 @@ view Spares() {
     </svg>
     <FactoryTag/>
     <small class="spares-left">"{@left.with_noun("spare")} left"</small>
+    children()
   </div>
 }

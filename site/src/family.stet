@@ -84,6 +84,10 @@ pub fn Family.happy_accidents(self, robot: Robot) -> List<Kind> {
 pub fn Family.happy_parts(self) -> Int {
   claim result == @robots.sum(robot => Kind.all.count(kind => @happy_accidents(robot).has(kind)))
 
+  prove every robot in @robots {
+    @happy_accidents(robot).size == Kind.all.count(kind => @happy_accidents(robot).has(kind))
+  }
+
   @robots.sum(robot => @happy_accidents(robot).size)
 }
 

@@ -66,6 +66,13 @@ pub view Help<T: Copy + Equal + Owned>(commands: [shortcuts.Command<T>], on.clos
     <p>
       "The last {bench_size} robots can build. Each part or chore adds a notch of wear, and nobody works past {max_wear}. One robot a generation can rest, which takes all its wear away, but it can't build or help meanwhile. You have {starting_spares} perfect spares for the whole game."
     </p>
+    <p>
+      "A robot that's marked "
+      <b>"Retiring"</b>
+      " is in the last generation that it can work for, so a rest would be wasted. One that's marked "
+      <b>"Building"</b>
+      " has a part in your plan, so give its parts to others if you want it to rest."
+    </p>
     <h3>"Chores and blooms"</h3>
     <p>
       "A robot accepts a chore only if the work lies in the ring that its hand can reach. An elder can take one over, for {helping_wear} notches of wear. Each chore left undone wilts one of your {max_blooms} blooms, and a child who does all three alone brings one back. If the last bloom wilts, even in the fiftieth garden, the game is lost."

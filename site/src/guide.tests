@@ -17,6 +17,14 @@ test "the help says how a game is won and how it's lost" {
   expect tab.has_text(css(".help"), "If the last bloom wilts, even in the fiftieth garden")
 }
 
+test "the help explains Retiring and Building" {
+  tab = open_game(4)
+  expect tab.texts(css(".note")) == ["Retiring", "Building"]
+  tab.click("How to play")
+  expect tab.has_text(css(".help"), "Retiring is in the last generation that it can work for")
+  expect tab.has_text(css(".help"), "Building has a part in your plan, so give its parts to others")
+}
+
 test "the keys do what the help says, but not from behind a dialog or the album" {
   tab = open_game()
   tab.press("?")

@@ -19,6 +19,9 @@
 .choice input { position: absolute; inset: 0; width: 100%; height: 100%; margin: 0; opacity: 0; cursor: pointer; }
 .choice input:disabled { cursor: not-allowed; }
 
+/* It keeps its room while it's empty, so that the choices don't move as the plan changes. */
+.reason { display: grid; align-items: center; min-height: 2.2em; margin: auto 0 0; color: var(--rust); font-size: 0.72rem; line-height: 1.1; text-align: center; }
+
 .dots { display: flex; gap: 2px; }
 .dots i { width: 7px; height: 7px; border: 1px solid currentColor; border-radius: 50%; }
 .dots .reached { background: currentColor; }
@@ -37,6 +40,7 @@
 
 @media (max-width: 640px) {
   .choice { height: 2.75rem; font-size: 0.82rem; }
+  .reason { min-height: 3.3em; font-size: 0.66rem; }
 }
 
 @media (max-width: 820px) {

@@ -12,6 +12,7 @@ pub view Planner() {
     <Bench>
       <h2>"Who builds each part?"</h2>
       <small>"Each figure is how far that maker's part would be from the blueprint."</small>
+      view foot(maker) { <Reason maker={maker}/> }
     </Bench>
     for kind in Kind.all { <PartRow kind={kind}/> }
   </section>
@@ -49,6 +50,13 @@ table explain(objection: Objection) -> Str {
   :resting       => "Resting"
   :worn_out      => "Too worn for another part"
   :no_spares     => "No spares left"
+}
+
+// Why a maker's choices are disabled, if any are. It's written out, since a tooltip needs a mouse.
+view Reason(maker: Maker) {
+  <p class="reason">
+    if play.game.shop.objection_to(play.plan, maker) is some(objection) { {explain(objection)} }
+  </p>
 }
 
 view Choice(kind: Kind, maker: Maker, name: Str) {

@@ -1,5 +1,5 @@
 import test_tabs { BrowserTab, css, wait }
-import ./visit { game_after, go_on, open_game }
+import ./visit { game_after, go_on, open_game, windows }
 
 with test_tabs
 
@@ -73,6 +73,83 @@ test "a worn robot can't be given more than it can stand" {
   tab.click("Eye by Mabel")
   expect tab.is_disabled("Legs by Mabel") and tab.is_checked("Eye by Mabel")
   expect tab.count(css("button.rest")) == 0
+}
+
+// The reason that's written under each maker, from the oldest robot to the factory.
+fn reasons(tab: BrowserTab) -> List<Text> {
+  List.filled_by(tab.count(css(".ancestor")), at => {
+    tab.texts(css(".ancestor:nth-child({at + 2}) .reason")).join("")
+  })
+}
+
+// A test scrolls each target to the same place, so without a pause this would be a double tap.
+fn tap(tab: BrowserTab, target: Str) {
+  tab.tap(target)
+  wait(1s)
+}
+
+const too_worn = "Too worn for another part"
+
+test "the board says why a maker's choices are disabled, and follows the plan" {
+  set_time_limit(120s)
+  (width, height) = windows[each(0..windows.size)]
+  tab = open_game(3)
+  tab.resize(width, height)
+  expect tab.texts(css(".bench .name-tag")) == ["Mabel", "Parsnip", "Fennel", "Dot", "Factory"]
+  expect reasons(tab) == ["", too_worn, too_worn, "", ""]
+  figures = tab.texts(css(".choice .error"))
+
+  tap(tab, "Rest Mabel")
+  expect reasons(tab) == ["Resting", too_worn, too_worn, "", ""]
+  tap(tab, "Rest Mabel")
+  tap(tab, "Legs by Mabel")
+  expect reasons(tab) == [too_worn, too_worn, too_worn, "", ""]
+  expect tab.is_checked("Legs by Mabel") and tab.is_enabled("Legs by Mabel")
+  expect tab.texts(css(".choice .error")) == figures
+  expect not tab.overflows_horizontally(css("html, .reason"))
+  boxes = tab.bounding_boxes(css(".reason, .choice, .rest, .note"))
+  for reason in tab.bounding_boxes(css(".reason")) {
+    expect boxes.all(box => box == reason or not box.overlaps(reason))
+  }
+
+  tap(tab, "Legs by Dot")
+  expect reasons(tab) == ["", too_worn, too_worn, "", ""]
+
+  // A worn robot that's resting has no wear in its way.
+  tap(tab, "Rest Parsnip")
+  expect reasons(tab) == ["", "Resting", too_worn, "", ""]
+}
+
+test "the board says that no spares are left, but only once a choice needs one" {
+  tab = open_game()
+  for kind in Kind.all { tab.click("{kind.label} by the factory") }
+  expect reasons(tab) == ["", ""]
+  go_on(tab)
+  go_on(tab)
+  expect reasons(tab) == ["", "", "No spares left"]
+  expect tab.attribute("Legs by the factory", "aria-description") == "0%. No spares left"
+}
+
+test "choosing the last spare gives a reason for the other parts" {
+  tab = open_game()
+  for kind in Kind.all[1..] { tab.click("{kind.label} by the factory") }
+  go_on(tab)
+  go_on(tab)
+  expect reasons(tab) == ["", "", ""]
+  tab.click("Body by the factory")
+  expect reasons(tab) == ["", "", "No spares left"]
+}
+
+test "on a full bench, the choices don't move when the longest reason goes" {
+  set_time_limit(120s)
+  (width, height) = windows[each(0..windows.size)]
+  tab = open_game(30, :breeder)
+  tab.resize(width, height)
+  expect reasons(tab) == ["", "", too_worn, "", "", ""]
+  before = tab.bounding_box(css(".bench")).height
+  tab.click("Rest Spud")
+  expect reasons(tab) == ["", "", "Resting", "", "", ""]
+  expect tab.bounding_box(css(".bench")).height == before
 }
 
 test "a rested robot builds nothing now, and builds better afterward" {

@@ -68,6 +68,7 @@ pub fn Workshop.parents_plan(self) -> Plan {
 // Why the plan can't be carried out, if it can't.
 pub fn Workshop.objection(self, plan: Plan) -> Objection? {
   claim (result is none) == is_allowed(self, plan)
+  claim if result is some(objection) { applies(self, plan, objection) }
 
   if plan.jobs_for(:factory) > @spares { return :no_spares }
   if plan.resting is some(robot) and not is_on_bench(robot, @wear.size) { return :off_the_bench }
@@ -94,6 +95,73 @@ pub spec fn is_allowed(shop: Workshop, plan: Plan) -> Bool {
   }
 
   has_spares and may_rest and may_build
+}
+
+// Whether the plan really has this fault.
+spec fn applies(shop: Workshop, plan: Plan, objection: Objection) -> Bool {
+  born = shop.family.robots.size
+  if objection == :no_spares { return plan.jobs_for(:factory) > shop.spares }
+  if plan.resting is some(robot) and not (born - 5 <= robot < born) {
+    return objection == :off_the_bench
+  }
+
+  any kind: Kind {
+    plan.makers.at(kind) is :robot(robot)
+      and if not (born - 5 <= robot < born) {
+        objection == :off_the_bench
+      } else if plan.resting == robot {
+        objection == :resting
+      } else {
+        objection == :worn_out and shop.wear[robot] + plan.jobs_for(:robot(robot)) > 8
+      }
+  }
+}
+
+// Why this maker can't be given another of an allowed plan's parts, if there's one that it can't.
+pub fn Workshop.objection_to(self, plan: Plan, maker: Maker) -> Objection? {
+  // There's a reason just when a choice is refused, and that one reason does for them all.
+  claim (result is none) == every kind: Kind { is_allowed(self, plan.with_maker(kind, maker)) }
+  claim if is_allowed(self, plan) {
+    every kind: Kind {
+      if @objection(plan.with_maker(kind, maker)) is some(objection) { result == objection }
+    }
+  }
+
+  // The reason is true of this maker.
+  claim if is_allowed(self, plan) and result is some(objection) {
+    is_true_of(self, plan, maker, objection)
+  }
+
+  prove every kind: Kind {
+    if is_allowed(self, plan) and @objection(plan.with_maker(kind, maker)) is some(objection) {
+      is_true_of(self, plan, maker, objection)
+    }
+  } by {
+    blames_the_new_maker(self, plan, kind, maker)
+  }
+
+  Kind.all.filter_map(kind => @objection(plan.with_maker(kind, maker))).first()
+}
+
+spec fn is_true_of(shop: Workshop, plan: Plan, maker: Maker, objection: Objection) -> Bool {
+  :robot(robot) = maker else return objection == :no_spares and plan.jobs_for(maker) == shop.spares
+  born = shop.family.robots.size
+  if not (born - 5 <= robot < born) { return objection == :off_the_bench }
+  if plan.resting == robot { return objection == :resting }
+  objection == :worn_out and shop.wear[robot] + plan.jobs_for(maker) == 8
+}
+
+// Handing over one part can only overwork the maker that takes it.
+proof fn blames_the_new_maker(shop: Workshop, plan: Plan, kind: Kind, maker: Maker) {
+  spec option = plan.with_maker(kind, maker)
+  claim if is_allowed(shop, plan) and shop.objection(option) is some(objection) {
+    is_true_of(shop, plan, maker, objection)
+  }
+
+  prove option.jobs_for(maker) <= plan.jobs_for(maker) + 1
+  prove every other: Maker {
+    other == maker or option.jobs_for(other) <= plan.jobs_for(other)
+  }
 }
 
 // What the records would say of a part that this maker made now.
