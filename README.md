@@ -35,7 +35,7 @@ Apart from the rule about asking, the proofs stop at the page, and no claim cove
 
 These are only tested.
 
-- All that the page draws and says. It's proved that a drawing is given the hip, shoulder and arm that the rules use (figure.stet), but not that it draws them. So tests measure sample robots from the SVG on each screen, out to both limits of every part, and follow a drawn arm to see that its hand lands on the work or misses by the stated gap. They also read back each maker's dots, the trace's tree, the records and the register, and see that no words are cut off in four sizes of window. A part's bend is only for looks, and comes from the eyes of the robots that handed it down.
+- All that the page draws and says. It's proved that a drawing is given the hip, shoulder and arm that the rules use (figure.stet), but not that it draws them. So tests measure sample robots from the SVG on each screen, out to both limits of every part, and follow a drawn arm to see that its hand lands on the work or misses by the stated gap. They also read back each maker's dots, the trace's tree, the records and the register, and see that no words are cut off in five sizes of window. A part's bend is only for looks, and comes from the eyes of the robots that handed it down.
 - That each button and key asks for the right move, and that a key that's held acts just once.
 - That a click changes only the game that its tab was showing. If another tab has played on, the click just brings this one up to date.
 - Writing a save as JSON, the browser's storage, two tabs at once, and that the page loads a save only through `diary.read`. play.stet also checks at run time that its save replayed, and panics if it didn't.

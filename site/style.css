@@ -60,7 +60,15 @@ dialog { border: 2px solid var(--ink); border-radius: 1rem; background: var(--sh
 .board-label h2 { margin-bottom: 0.3rem; font-size: 1.2rem; line-height: 1.15; }
 .board-label small { color: var(--faint-ink); font-size: 0.75rem; }
 
-@media (max-width: 1100px) {
+/* From 1024 by 640 up, the verdicts, the limbs' choices and Build all fit in the window at once. */
+@media (1000px <= width <= 1260px) {
+  .masthead { column-gap: 1rem; }
+  .masthead h1 { font-size: 1.25rem; }
+  .play { grid-template-columns: 14rem minmax(0, 1fr); }
+  .board-row { grid-template-columns: 9rem repeat(var(--makers), minmax(0, 1fr)) 9.5rem; }
+}
+
+@media (width < 1000px) {
   .tools { margin-inline-start: auto; }
   .play { grid-template: "nursery" "scenes" "board" / minmax(0, 1fr); padding-bottom: 4rem; }
 }

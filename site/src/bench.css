@@ -24,7 +24,12 @@
 .cog { fill: #d5dade; stroke: #7d868e; stroke-width: 5; stroke-dasharray: 4 3.85; paint-order: stroke; }
 
 @media (max-width: 1260px) {
+  .ancestor { font-size: 0.76rem; }
   .faults { flex-direction: column; }
+}
+
+@media (width >= 1000px) and (max-height: 700px) {
+  .sitting, .spares svg { width: min(100%, 3.4rem); }
 }
 
 @media (max-width: 640px) {

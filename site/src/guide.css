@@ -7,6 +7,6 @@
 .help p, .help ul { margin: 0.4rem 0 0; }
 .help > button { margin-top: 1rem; }
 
-@media (max-width: 1100px) {
+@media (max-width: 1260px) {
   .advice { grid-column: 1 / -1; font-size: 0.82rem; }
 }

@@ -27,7 +27,17 @@
 .happy { position: absolute; inset: 0 0 auto; margin: 0; padding: 0.25rem 0.4rem; background: #fdeeb5; font-size: 0.85rem; font-weight: 700; line-height: 1.2; text-align: center; }
 .go-on { position: sticky; bottom: 0.5rem; min-height: 3rem; margin-top: auto; font-size: 1.1rem; }
 
-@media (max-width: 1100px) {
+/* In a short window the child is drawn smaller, which leaves room for the advice above Build. */
+@media (width >= 1000px) {
+  .stand :global(svg) { max-height: max(8rem, 100vh - 31rem); }
+}
+
+@media (1000px <= width <= 1260px) {
+  .about { font-size: 0.82rem; }
+  .about h2 { font-size: 1.2rem; }
+}
+
+@media (width < 1000px) {
   .nursery { display: grid; grid-template-columns: minmax(0, 8.5rem) 1fr; align-items: center; }
   .about { font-size: 0.82rem; }
   .about h2 { font-size: 1.2rem; }

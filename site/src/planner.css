@@ -36,6 +36,7 @@
 
 @media (max-width: 1260px) {
   .choice { flex-direction: column; gap: 1px; line-height: 1.15; }
+  .reason { font-size: 0.7rem; }
 }
 
 @media (max-width: 640px) {
