@@ -80,13 +80,54 @@ pub data Pose { shoulder: F64, elbow: F64 }
 pub const waving = Pose { shoulder: 22.0, elbow: -96.0 }
 pub const dozing = Pose { shoulder: 70.0, elbow: -100.0 }
 
+// The direction of the work from the shoulder, in radians clockwise.
+fn Figure.bearing(self, work: Point) -> F64 { (-F64(work.y) - @shoulder_y()).atan2(F64(work.x)) }
+
+// How far from the shoulder the hand is, when it's as near to the work as it can get.
+fn Figure.extension(self, work: Point) -> F64 {
+  F64(work.x).hypot(F64(work.y) + @shoulder_y()).clamp(@folded_arm(), @arm())
+}
+
 // Puts the hand on the work, or as near to it as the arm allows.
 pub fn Figure.pose_for(self, work: Point) -> Pose {
-  (across, down) = (F64(work.x), -F64(work.y) - @shoulder_y())
-  distance = across.hypot(down).clamp(@folded_arm(), @arm())
-  spread = (distance / @arm()).acos().to_degrees()
+  bearing = @bearing(work)
+  spread = (@extension(work) / @arm()).acos().to_degrees()
 
   // The elbow points up for low work, which keeps it out of the soil.
-  turn = if down > 0.0 { -spread } else { spread }
-  Pose { shoulder: down.atan2(across).to_degrees() + turn, elbow: -2.0 * turn }
+  turn = if bearing > 0.0 { -spread } else { spread }
+  Pose { shoulder: bearing.to_degrees() + turn, elbow: -2.0 * turn }
+}
+
+// A place in a drawing.
+pub data Spot { x: F64, y: F64 }
+
+// The cross that marks a miss is this big, and its middle is this far from the work.
+pub const cross_radius = 70.0
+const cross_offset = 165.0
+
+// Where a miss's cross goes. The hand is always in line with the shoulder and the work, so a cross
+// that's to one side of that line never meets it.
+pub fn Figure.cross_for(self, work: Point) -> Spot {
+  bearing = @bearing(work)
+  aside = if bearing > 0.0 { cross_offset } else { -cross_offset }
+  Spot { x: F64(work.x) + aside * bearing.sin(), y: -F64(work.y) - aside * bearing.cos() }
+}
+
+// The part of the garden that a chore's picture shows.
+pub data Frame { left: F64, top: F64, width: F64, height: F64 }
+
+const hand_radius = 60.0
+
+// The view pulls back for a tall robot or high work, and to keep the hand and a cross in sight. A
+// long arm that can't fold far enough may put its hand well past the work, or down in the soil.
+pub fn Figure.frame_for(self, work: Point) -> Frame {
+  (bearing, distance) = (@bearing(work), @extension(work))
+  hand = Spot { x: distance * bearing.cos(), y: @shoulder_y() + distance * bearing.sin() }
+  right = max(hand.x + hand_radius, F64(work.x) + cross_offset + cross_radius)
+  bottom = max(75.0, hand.y + hand_radius)
+  tallest = max(max(925.0, @height() + 40.0), max(F64(work.y) + 350.0, hand_radius - hand.y))
+  height = max(tallest + bottom, (right - @left_edge()) / 1.2)
+  width = height * 1.2
+  left = min(max(90.0 - width / 2.0, right - width), @left_edge())
+  Frame { left, top: bottom - height, width, height }
 }

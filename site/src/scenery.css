@@ -12,6 +12,8 @@
 .ripple { stroke: #e6f6fb; stroke-width: 10; stroke-linecap: round; }
 
 .outlined { stroke: var(--ink); stroke-width: 8; stroke-linecap: round; stroke-linejoin: round; }
+/* Small work is drawn large, so that it shows round the hand. It still stands on its support. */
+.enlarged { transform: translateY(-16px) scale(1.4); stroke-width: 6; }
 .bare { fill: none; }
 .trunk { fill: none; stroke: #8a5f3c; stroke-width: 38; }
 .stem { fill: none; stroke: #3f7d3a; stroke-width: 16; }

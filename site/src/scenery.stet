@@ -46,14 +46,14 @@ view Landmark(chapter: Chapter, step: Int) {
   }
 }
 
-// The thing to be worked on, centered on the very point that the hand has to reach. The robot,
-// which is `children`, goes behind it, so that the hand doesn't hide it.
-pub view Work(chore: Chore, children: view()) {
+// The thing to be worked on, centered on the very point that the hand has to reach.
+pub view Work(chore: Chore) {
   live place = "translate({chore.work.x} {-chore.work.y})"
 
   <g class="outlined" transform={@place}><Support task={chore.task} height={chore.work.y}/></g>
-  children()
-  <g class="outlined work" transform={@place}><Subject task={chore.task}/></g>
+  <g class="outlined work" transform={@place}>
+    <g class.enlarged={chore.task != :sunflower}><Subject task={chore.task}/></g>
+  </g>
 }
 
 view Support(task: Task, height: Int) {

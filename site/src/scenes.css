@@ -13,6 +13,10 @@ figcaption { display: grid; align-content: start; margin: 0; padding: 0.3rem 0.7
 .missed .edge { stroke: var(--rust); stroke-width: 7; }
 .edge { stroke: #33291f70; stroke-width: 4; stroke-dasharray: 14 14; }
 .mark { fill: white; stroke: var(--ink); stroke-width: 6; }
+.loop { fill: none; stroke: var(--rust); stroke-width: 18; }
+.halo { stroke: white; stroke-width: 32; }
+.cross circle { fill: var(--rust); stroke: white; stroke-width: 8; }
+.cross path { stroke: white; stroke-width: 20; stroke-linecap: round; }
 .sparkles { stroke: #f0a818; stroke-width: 16; stroke-linecap: round; }
 
 @media (prefers-reduced-motion: no-preference) {

@@ -1,9 +1,9 @@
 // The three chores, each with a robot reaching for it.
 import icons { Icon }
-import ./figure { Figure }
+import ./figure { Figure, Spot }
 import ./garden { Level }
 import ./play
-import ./reach
+import ./reach { Point }
 import ./robot_picture { Robot }
 import ./scenery { Backdrop, Work }
 import ./words
@@ -27,30 +27,31 @@ view Scene(level: Level) {
   live drawn = play.figure_of(@robot)
   live verdict = reach.reach(@robot.shape, @chore.work)
   live is_within = @verdict == :within
-
-  // The view pulls back for a tall robot or high work.
-  live height = max(1000.0, max(@drawn.height() + 110.0, F64(@chore.work.y) + 420.0))
+  live frame = @drawn.frame_for(@chore.work)
 
   <figure class="scene scene-{level.name}" class.missed={not @is_within} class.done={@is_done}>
     <svg
-      viewBox="{min(90.0 - @height * 0.6, @drawn.left_edge())} {70.0 - @height} {@height * 1.2} {@height}"
+      viewBox="{@frame.left} {@frame.top} {@frame.width} {@frame.height}"
       preserveAspectRatio="xMidYMax meet"
       aria-hidden="true"
     >
       <Backdrop chapter={garden.chapter_of(play.game.generation())} stretch={Int(level)}/>
       if not @is_done { <ReachRing robot={@drawn}/> }
-      <Work chore={@chore}>
-        <g key={@generation} class.arriving={not play.is_planning}>
-          <Robot
-            robot={@drawn}
-            pose={@drawn.pose_for(@chore.work)}
-            mood={if @is_within { :cheerful } else { :worried }}
-          />
-        </g>
-      </Work>
+      <Work chore={@chore}/>
+      if not @is_within { <Loop work={@chore.work}/> }
+
+      // The robot goes in front of the work and the loop, so that they never hide its hand.
+      <g key={@generation} class.arriving={not play.is_planning}>
+        <Robot
+          robot={@drawn}
+          pose={@drawn.pose_for(@chore.work)}
+          mood={if @is_within { :cheerful } else { :worried }}
+        />
+      </g>
       <g transform="translate({@chore.work.x} {-@chore.work.y})">
         if @is_done { <Sparkles/> } else { <circle class="mark" r="11"/> }
       </g>
+      if not @is_within { <Cross at={@drawn.cross_for(@chore.work)}/> }
     </svg>
     <figcaption>
       <b>{@chore.task.label}</b>
@@ -78,6 +79,21 @@ view ReachRing(robot: Figure) {
     />
     <circle class="edge" r={robot.arm()}/>
     <circle class="edge" r={robot.folded_arm()}/>
+  </g>
+}
+
+// A gap of a few millimeters is too small to see, so every miss gets the same bold loop and cross.
+view Loop(work: Point) {
+  <g class="loop" transform="translate({work.x} {-work.y})">
+    <circle class="halo" r="125"/>
+    <circle r="125"/>
+  </g>
+}
+
+view Cross(at: Spot) {
+  <g class="cross" transform="translate({at.x} {at.y})">
+    <circle r={figure.cross_radius - 4.0}/>
+    <path d="M -26 -26 L 26 26 M -26 26 L 26 -26"/>
   </g>
 }
 

@@ -1,5 +1,6 @@
 import test_tabs { BrowserTab, css }
-import ./visit { go_on, numbers, open_game }
+import ./gardener { Style }
+import ./visit { go_on, numbers, open_game, windows }
 
 with test_tabs
 
@@ -51,6 +52,20 @@ fn expect_scenes_to_match_captions(tab: BrowserTab) {
     gap = caption.words().list().filter_map(word => word.to_float()).first() else 0.0
     expect gap - 1.0 < across.hypot(down) < gap + 0.001
     expect tab.count(css("{scene}.missed")) == if gap > 0.0 { 1 } else { 0 }
+
+    // The robot is drawn after the work and the loop, and so in front of them.
+    expect tab.count(css("{scene} .work ~ g .forearm")) == 1
+    for mark in [".loop", ".cross"] {
+      expect tab.count(css("{scene} {mark}")) == if gap > 0.0 { 1 } else { 0 }
+    }
+
+    if gap > 0.0 {
+      expect numbers(tab, "{scene} .loop", "transform") == work
+      expect tab.count(css("{scene} .loop ~ g .forearm")) == 1
+      cross = numbers(tab, "{scene} .cross", "transform")
+      expect (cross[0] - work[0]).hypot(cross[1] - work[1]) < 170.0
+    }
+
     if caption.starts_with("Done by") { continue }
 
     expect numbers(tab, "{scene} g:has(> .mark)", "transform") == work
@@ -69,6 +84,36 @@ test "in every chapter, a drawn hand is on the work or misses by the gap in the 
   expect_scenes_to_match_captions(tab)
   go_on(tab)
   expect_scenes_to_match_captions(tab)
+}
+
+test "a miss of a few millimeters is marked at the work, whether it's too far or too close" {
+  tab = open_game(30, :breeder)
+  expect tab.texts(css(".verdict")) == ["7 mm too far", "Within reach", "Within reach"]
+  expect_scenes_to_match_captions(tab)
+
+  close = open_game(3)
+  close.click("Legs by Mabel")
+  expect close.texts(css(".verdict")) == ["Within reach", "2 mm too close", "Within reach"]
+  expect_scenes_to_match_captions(close)
+}
+
+test "hands and crosses are inside their pictures, and misses show, in any size of window" {
+  set_time_limit(120s)
+  (generations, style, missed) = each((30, Style.breeder, 1), (6, Style.careless, 3))
+  tab = open_game(generations, style)
+  for (width, height) in windows {
+    tab.resize(width, height)
+    expect tab.bounding_boxes(css(".cross")).count(box => box.width >= 9.0) == missed
+    expect tab.bounding_boxes(css(".loop")).count(box => box.width >= 16.0) == missed
+    for level in Level.all {
+      scene = ".scene-{level.name}"
+      picture = tab.bounding_box(css("{scene} > svg"))
+      for box in tab.bounding_boxes(css("{scene} .forearm > :nth-child(4), {scene} .cross")) {
+        expect picture.x <= box.x and box.x + box.width <= picture.x + picture.width
+        expect picture.y <= box.y and box.y + box.height <= picture.y + picture.height
+      }
+    }
+  }
 }
 
 test "an elder's hand is drawn on the chore that it was asked to do, and on no other" {

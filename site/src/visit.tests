@@ -47,8 +47,9 @@ pub fn numbers(tab: BrowserTab, selector: Str, attribute: Str) -> List<F64> {
 }
 
 // A phone, two tablets and two laptops, which between them have every layout.
-pub const windows: List<(Int, Int)> =
-  [(360, 740), (700, 900), (830, 1100), (1024, 640), (1280, 800)]
+pub const windows: List<(Int, Int)> = [
+  (360, 740), (700, 900), (830, 1100), (1024, 640), (1280, 800),
+]
 
 // A test can read all of a text that's been cut off, but a player can't.
 pub fn expect_words_to_fit(tab: BrowserTab) {
