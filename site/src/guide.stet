@@ -31,6 +31,10 @@ fn advice(generation: Int) -> (Text, Text) {
       "Stay inside the ring",
       "A hand reaches only the pale ring. The dots beside each limb count the chores that it would reach.",
     )
+    5 => (
+      "Colors show the maker",
+      "A name tag has the color of the parts that its robot makes, so it often matches the next robot's body, and not its own.",
+    )
     _ if coming != chapter => ("Coming soon: {coming.title}", garden.forecast(coming))
     else => (chapter.title, garden.forecast(chapter))
   }
@@ -61,6 +65,10 @@ pub view Help<T: Copy + Equal + Owned>(commands: [shortcuts.Command<T>], on.clos
     </ul>
     <p>
       "Halves round toward zero, and the workbench trims any error to {parts.max_error}. When large errors cancel exactly, that's a happy accident ★, and it goes in the album."
+    </p>
+    <h3>"Colors"</h3>
+    <p>
+      "Every robot paints the parts that it makes in its own color, and its name tag has that color too. So on the bench a tag often matches the next robot's body, and not its own. Factory parts are bare steel."
     </p>
     <h3>"Wear, rest and spares"</h3>
     <p>

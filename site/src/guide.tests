@@ -25,6 +25,14 @@ test "the help explains Retiring and Building" {
   expect tab.has_text(css(".help"), "Building has a part in your plan, so give its parts to others")
 }
 
+test "an early tip and the help say what a name tag's color means" {
+  tab = open_game(4)
+  expect tab.has_text(css(".advice"), "A name tag has the color of the parts that its robot makes")
+  tab.click("How to play")
+  expect tab.has_text(css(".help"), "paints the parts that it makes in its own color")
+  expect tab.has_text(css(".help"), "a tag often matches the next robot's body")
+}
+
 test "the keys do what the help says, but not from behind a dialog or the album" {
   tab = open_game()
   tab.press("?")
