@@ -1,5 +1,4 @@
 // The family album: a flip book of the whole line, and a photograph of each robot.
-import ./captions
 import ./chart { Chart }
 import ./garden { Chapter }
 import ./parts { Kind }
@@ -61,7 +60,7 @@ view Photo(generation: Size) {
         if generation == 0 { " the founder" } else { " no. {generation}" }
       </small>
     </b>
-    <i>{captions.caption(play.game.shop.family, generation)}</i>
+    <i>{play.album_captions[generation]}</i>
     if not @happy.is_empty() {
       <span class="sticker">"★ Errors cancelled in its {words.part_list(@happy)}"</span>
     }

@@ -1,4 +1,5 @@
 import test_tabs { BrowserTab, css, wait }
+import ./captions { expect_few_repeats }
 import ./garden { Seed }
 import ./visit { go_on, open_game, open_save, save_after }
 
@@ -57,6 +58,30 @@ test "in a whole game, the ending and the switch both count the charts' gold dot
   expect tab.count(css(".lucky")) == dots
   tab.click("Only the happy accidents ({label})")
   expect tab.count(css(".photo")) == robots and tab.count(css(".sticker")) == robots
+}
+
+test "a winning album's captions seldom repeat, and are the ones that its robots always had" {
+  set_time_limit(120s)
+  albums = [30, 50].map(generations => {
+    tab = open_game(generations, :breeder)
+    tab.click("Album")
+    tab.texts(css(".photo i"))
+  })
+
+  expect albums[1].size == 51 and albums[1][..=30] == albums[0]
+  expect_few_repeats(albums[1])
+  expect Set.of(albums[1]).size == 43
+}
+
+test "a robot has the same caption when it's built, in the album and in its record" {
+  tab = open_game(3)
+  go_on(tab)
+  caption: List<Text> = ["The biggest head yet."]
+  expect tab.texts(css(".caption")) == caption
+  tab.click("Album")
+  expect tab.texts(css(".photo:last-child i")) == caption
+  tab.click(css(".photo:last-child"))
+  expect tab.texts(css(".sitter p")) == caption
 }
 
 test "a chart follows its part's error down the generations" {

@@ -1,36 +1,108 @@
 // What's written under each robot's picture in the album.
-import ./family { Family }
+import ./family { Family, Robot }
 import ./parts { Kind }
 import ./words
 
 // An error smaller than this goes unremarked.
 const noticeable = 10
 
-pub fn caption(family: Family, generation: Size) -> Text {
-  if generation == 0 { return "Came from the factory only slightly wrong." }
+// A robot that has run out of things to be said about it gets a line with its own number in it.
+type Caption = remark(Text) | numbered(generation: Int)
 
-  robot = family.robots[generation]
+// Every robot's caption, starting with the founder's.
+pub fn captions(family: Family) -> List<Text> { choose_all(family.robots).map(wording) }
+
+// Each caption depends only on its robot and the older ones, so a later robot never changes it.
+fn choose_all(robots: [Robot]) -> List<Caption> {
+  claim result.size == robots.size
+  claim every at in 0..result.size {
+    if result[at] is :numbered(generation) { generation == at }
+  }
+
+  // No caption is used twice among ten generations in a row, or three times at all.
+  claim every later in 0..result.size {
+    every earlier in 0..later { result[earlier] != result[later] or later - earlier >= 10 }
+  }
+
+  claim every caption: Caption { result.count(it => it == caption) <= 2 }
+
+  if robots.is_empty() { return [] }
+  var chosen = choose_all(robots[..robots.size - 1])
+  chosen.push(choose(candidates(robots), chosen))
+  chosen
+}
+
+pub proof fn never_changes(robots: [Robot], count: Int) {
+  require 0 <= count <= robots.size
+  claim choose_all(robots[..count]) == choose_all(robots)[..count]
+
+  if count < robots.size { never_changes(robots[..robots.size - 1], count) }
+}
+
+// The first remark that's new to the album, or else the first that can bear repeating.
+fn choose(remarks: [Text], earlier: [Caption]) -> Caption {
+  claim match result {
+    :remark(text) => remarks.has(text) and may_use(result, earlier)
+    :numbered(generation) => generation == earlier.size
+  }
+
+  options = remarks.map(text => Caption.remark(text))
+  options.first_where(option => not earlier.has(option))
+    else options.first_where(option => may_use(option, earlier))
+    else :numbered(earlier.size)
+}
+
+fn may_use(caption: Caption, earlier: [Caption]) -> Bool {
+  earlier.count(it => it == caption) < 2 and not earlier[max(0, earlier.size - 9)..].has(caption)
+}
+
+fn wording(caption: Caption) -> Text {
+  match caption {
+    :remark(text) => text
+    :numbered(generation) => match generation % 5 {
+      0 => "Has {generation} ancestors to blame."
+      1 => "The best of {generation} attempts, it says."
+      2 => "Gets all {generation} of its ancestors' names wrong."
+      3 => "Answers to no. {generation}, eventually."
+      else => "Comes after {generation} robots, which explains a lot."
+    }
+  }
+}
+
+// All that's true of the youngest of these robots, with the best first.
+fn candidates(robots: [Robot]) -> List<Text> {
+  generation = robots.size - 1
+  if generation == 0 { return ["Came from the factory only slightly wrong."] }
+
+  robot = robots[generation]
+  var found = List<Text>()
   spares = Kind.all.filter(kind => robot.origins.at(kind) == :factory)
   if not spares.is_empty() {
-    return "Very vain about its factory {words.part_list(spares)}."
+    found.push("Very vain about its factory {words.part_list(spares)}.")
   }
 
   oddities = Kind.all.filter(kind => robot.shape.at(kind).abs() >= noticeable)
-  if oddities.is_empty() { return compliments[generation % compliments.size] }
+  if oddities.is_empty() { found.append(in_turn(compliments, generation)) }
 
-  // Taking turns among the oddities, the records and the remarks keeps the album from repeating
-  // itself.
-  kind = oddities[generation % oddities.size]
-  is_over = robot.shape.at(kind) > 0
-  if sets_record(family, generation, kind) and generation % 3 == 1 { return record(kind, is_over) }
-  remarks = remarks_on(kind, is_over)
-  remarks[generation % remarks.size]
+  // Taking turns among the oddities, the records and the remarks keeps the album varied.
+  for kind in in_turn(oddities, generation) {
+    is_over = robot.shape.at(kind) > 0
+    if sets_record(robots, kind) and generation % 3 == 1 { found.push(record(kind, is_over)) }
+    found.append(in_turn(remarks_on(kind, is_over), generation))
+  }
+
+  found
 }
 
-// Whether no earlier robot's part was as far out in the same direction.
-fn sets_record(family: Family, generation: Size, kind: Kind) -> Bool {
-  error = family.robots[generation].shape.at(kind)
-  family.robots[..generation].all(older => older.shape.at(kind) * error.sign() < error.abs())
+// All of the items, starting from a different one in each generation.
+fn in_turn<T: Copy + Owned>(items: [T], generation: Int) -> List<T> {
+  List.filled_by(items.size, at => items[(generation + at) % items.size])
+}
+
+// Whether no earlier robot's part was as far out as the youngest's, in the same direction.
+fn sets_record(robots: [Robot], kind: Kind) -> Bool {
+  error = robots[robots.size - 1].shape.at(kind)
+  robots[..robots.size - 1].all(older => older.shape.at(kind) * error.sign() < error.abs())
 }
 
 const compliments: List<Text> = [
@@ -38,6 +110,12 @@ const compliments: List<Text> = [
   "Almost worryingly normal.",
   "Nothing wrong that a hat wouldn't hide.",
   "Only slightly worse.",
+  "Close enough for gardening.",
+  "Fits the overalls, more or less.",
+  "Has its faults, but keeps them small.",
+  "The neighbors haven't noticed a thing.",
+  "Would nearly pass inspection.",
+  "Wrong only in the details.",
 ]
 
 table record(kind: Kind, is_over: Bool) -> Str {
@@ -61,6 +139,11 @@ fn remarks_on(kind: Kind, is_over: Bool) -> List<Text> {
       "Mostly trousers.",
       "Has never met its feet.",
       "Popular with nesting birds.",
+      "Has to kneel for the gossip.",
+      "Ducks under the washing line.",
+      "Wades where others swim.",
+      "Takes a while to sit down.",
+      "Crosses the lawn in three strides.",
     ]
     (:legs, false) => [
       "On speaking terms with the beetles.",
@@ -68,6 +151,11 @@ fn remarks_on(kind: Kind, is_over: Bool) -> List<Text> {
       "Gets lost in the lettuce.",
       "Very hard to knock over.",
       "Looks up to the cabbages.",
+      "Shelters under the rhubarb.",
+      "Regards the doorstep as a hill.",
+      "Out of its depth in puddles.",
+      "Walks under the wheelbarrow.",
+      "Looks much the same sitting down.",
     ]
     (:arm, true) => [
       "Waves from the next garden.",
@@ -75,6 +163,11 @@ fn remarks_on(kind: Kind, is_over: Bool) -> List<Text> {
       "Passes the salt unasked.",
       "Trips over its own elbow.",
       "Its hand arrives a day early.",
+      "Shuts the gate without getting up.",
+      "Buys its sleeves by the yard.",
+      "Hugs go round twice.",
+      "Weeds next door by accident.",
+      "Shakes hands from a safe distance.",
     ]
     (:arm, false) => [
       "Has never touched its toes.",
@@ -82,6 +175,11 @@ fn remarks_on(kind: Kind, is_over: Bool) -> List<Text> {
       "Keeps its work close.",
       "Points at things hopefully.",
       "Can't reach its own switch.",
+      "Has never found its pockets.",
+      "Waves mostly with the wrist.",
+      "Asks for things to be passed.",
+      "Itches in places it can't visit.",
+      "Arm's length is quite intimate.",
     ]
     (:ruler, true) => [
       "Thinks everyone is rather small.",
@@ -89,6 +187,11 @@ fn remarks_on(kind: Kind, is_over: Bool) -> List<Text> {
       "Insists its ruler is fine.",
       "Always goes the extra inch.",
       "Measures twice, wrongly.",
+      "Rounds everything up, with feeling.",
+      "Leaves plenty of room to grow.",
+      "Sows its peas a long way apart.",
+      "Calls the pumpkin a fair start.",
+      "Its ruler doubles as a flagpole.",
     ]
     (:ruler, false) => [
       "Thinks everyone is enormous.",
@@ -96,6 +199,11 @@ fn remarks_on(kind: Kind, is_over: Bool) -> List<Text> {
       "Exaggerates every marrow.",
       "Thrifty with the tin.",
       "Finds the garden vast.",
+      "Wins every fishing story.",
+      "Plants the leeks elbow to elbow.",
+      "Believes itself ten feet tall.",
+      "Cuts every shelf a bit shy.",
+      "Walks miles to the shed, it says.",
     ]
     (:eye, true) => [
       "An authority on clouds.",
@@ -103,6 +211,11 @@ fn remarks_on(kind: Kind, is_over: Bool) -> List<Text> {
       "Finds the horizon suspicious.",
       "Often mistaken for proud.",
       "Has yet to notice the lawn.",
+      "Knows the swifts by name.",
+      "Keeps stepping on the rake.",
+      "Always first to see the moon.",
+      "Addresses everybody's hat.",
+      "Thinks things are looking up.",
     ]
     (:eye, false) => [
       "Finds a lot of dropped screws.",
@@ -110,6 +223,11 @@ fn remarks_on(kind: Kind, is_over: Bool) -> List<Text> {
       "Shy, or possibly just crooked.",
       "Knows every worm by sight.",
       "Straightens straight pictures.",
+      "Recognizes people by their boots.",
+      "Has heard good things about the sky.",
+      "Never misses a slug.",
+      "Takes a dim view, and a low one.",
+      "Up to date on all the ants.",
     ]
     (:body, true) => [
       "Enters the shed sideways.",
@@ -117,6 +235,11 @@ fn remarks_on(kind: Kind, is_over: Bool) -> List<Text> {
       "Mistaken for the water butt.",
       "Gives welcome shade.",
       "Echoes when it rains.",
+      "Takes two coats of paint.",
+      "Has its own weather.",
+      "No hat has ever fitted.",
+      "Counts as a garden feature.",
+      "Stands at the back, by request.",
     ]
     (:body, false) => [
       "Often used as a beanpole.",
@@ -124,6 +247,11 @@ fn remarks_on(kind: Kind, is_over: Bool) -> List<Text> {
       "Wears a thimble for a hat.",
       "Whistles in a high wind.",
       "Hides behind the rake.",
+      "Slips out between the railings.",
+      "Has room for one thought at a time.",
+      "Casts hardly any shadow.",
+      "Sweet peas keep climbing it.",
+      "Stays dry by dodging the drops.",
     ]
   }
 }

@@ -1,5 +1,5 @@
 import ./family { Origin }
-import ./parts { PerPart, blueprint }
+import ./parts { PerPart, Shape, Wear, blueprint }
 
 fn copies_of(legs: parts.Error, wears: [parts.Wear]) -> Family {
   var family = Family(PerPart { ..blueprint, legs })
@@ -12,15 +12,97 @@ fn copies_of(legs: parts.Error, wears: [parts.Wear]) -> Family {
 
 test "a record has to beat every earlier robot, and a tie doesn't" {
   family = copies_of(-20, [3, 0, 0, 3, 0, 0, 4])
-  expect caption(family, 1) == "The shortest legs yet."
-  expect caption(family, 4) == "Looks up to the cabbages."
-  expect caption(family, 7) == "The shortest legs yet."
-  expect caption(copies_of(20, [3]), 1) == "Steps over the gate."
+  expect captions(family)[1] == "The shortest legs yet."
+  expect captions(family)[4] == "Looks up to the cabbages."
+  expect captions(copies_of(-20, [0, 0, 3, 3]))[4] == "Looks up to the cabbages."
+  expect captions(copies_of(-20, [0, 0, 3, 0, 0, 0, 4]))[7] == "The shortest legs yet."
+
+  // This one is a record too, but that was said only six generations ago.
+  expect captions(family)[7] == "Out of its depth in puddles."
+  expect captions(copies_of(20, [3]))[1] == "Steps over the gate."
 }
 
 test "a nearly true robot gets a compliment, and a spare gets a mention" {
   var family = copies_of(7, [0])
   family.add_child(PerPart { ..parts.per_part(_ => Origin.built(0, 0)), eye: :factory })
-  expect caption(family, 1) == "Almost worryingly normal."
-  expect caption(family, 2) == "Very vain about its factory eye."
+  expect captions(family)[1] == "Almost worryingly normal."
+  expect captions(family)[2] == "Very vain about its factory eye."
+}
+
+// Checks the words themselves, where the claims see only which caption was chosen.
+pub fn expect_few_repeats(texts: [Text]) {
+  for at, text in texts {
+    expect texts.count(other => other == text) <= 2
+    expect not texts[at + 1..min(at + 10, texts.size)].has(text)
+  }
+}
+
+test "even fifty robots that are just alike have few repeats" {
+  texts = captions(copies_of(parts.Error(each(0, 40, -40)), List.filled(50, Wear(0))))
+  expect_few_repeats(texts)
+  expect Set.of(texts[..=10]).size == 11 and Set.of(texts).size == 41
+  expect texts[50] == "Has 50 ancestors to blame."
+}
+
+// A joke that belongs to each oddity.
+const jokes: List<(Kind, Int, Text)> = [
+  (:legs, 1, "Mostly trousers."),
+  (:legs, -1, "Gets lost in the lettuce."),
+  (:arm, 1, "Waves from the next garden."),
+  (:arm, -1, "Gives very small hugs."),
+  (:ruler, 1, "Always goes the extra inch."),
+  (:ruler, -1, "Comes up a little short."),
+  (:eye, 1, "An authority on clouds."),
+  (:eye, -1, "Knows every worm by sight."),
+  (:body, 1, "Enters the shed sideways."),
+  (:body, -1, "Often used as a beanpole."),
+]
+
+test "each oddity has its own remarks" {
+  for (kind, sign, joke) in jokes { expect remarks_on(kind, sign > 0).has(joke) }
+  all = compliments + jokes.flat_map(((kind, sign, _)) => remarks_on(kind, sign > 0))
+  expect Set.of(all).size == all.size
+}
+
+fn is_true_of(text: Str, robots: [Robot], generation: Int) -> Bool {
+  robot = robots[generation]
+  if generation == 0 { return text == "Came from the factory only slightly wrong." }
+  if compliments.has(text) { return Kind.all.all(kind => -10 < robot.shape.at(kind) < 10) }
+  if text.starts_with("Very vain") {
+    return Kind.all.all(kind => {
+      text.contains(" {kind.label.lower_ascii()}") == (robot.origins.at(kind) == :factory)
+    })
+  }
+
+  for (kind, sign, _) in jokes {
+    out = sign * robot.shape.at(kind)
+    if remarks_on(kind, sign > 0).has(text) { return out >= 10 }
+    if text == record(kind, sign > 0) {
+      return out >= 10 and robots[..generation].all(older => sign * older.shape.at(kind) < out)
+    }
+  }
+
+  text.contains(" {generation}")
+}
+
+test "in any family, captions are true, seldom repeat, and stay as they are" (
+  founder: Shape,
+  choices: List<PerPart<(u8, Wear)>>,
+) {
+  var family = Family(founder), halfway = List<Text>()
+  for generation in 1..=50 {
+    choice =
+      choices.get(generation % max(1, choices.size)) else parts.per_part(_ => (u8(1), Wear(0)))
+    family.add_child(parts.per_part(kind => {
+      (back, wear) = choice.at(kind)
+      if back % 6 == 0 { Origin.factory } else { :built(Size(max(0, generation - back % 6)), wear) }
+    }))
+
+    if generation == 25 { halfway = captions(family) }
+  }
+
+  texts = captions(family)
+  expect_few_repeats(texts)
+  expect texts.size == 51 and texts[..=25] == halfway
+  for generation, text in texts { expect is_true_of(text, family.robots, generation) }
 }

@@ -1,5 +1,4 @@
 // The current generation's robot, and the button that moves the game on.
-import ./captions
 import ./garden { last_generation }
 import ./guide { Advice }
 import ./parts
@@ -24,7 +23,7 @@ pub view Nursery() {
       </h2>
       if play.game.generation() < last_generation { <Outlook/> }
       if not play.is_planning {
-        <p class="caption">{captions.caption(play.game.shop.family, play.game.youngest())}</p>
+        <p class="caption">{play.album_captions[play.game.youngest()]}</p>
         <button class="link" on.click={record.open(play.game.youngest())}>
           "Trace its errors"
         </button>

@@ -1,6 +1,7 @@
 // The game that's being played. It's saved in the browser after every move.
 import storage
 import widgets/dialog
+import ./captions
 import ./diary { Diary }
 import ./family { Robot }
 import ./figure { Figure }
@@ -37,6 +38,7 @@ task dismiss_at_first_move {
 
 pub live game = @saved.value.replay() else panic("a diary holds only moves that were allowed")
 pub live names = words.names(@game.seed)
+pub live album_captions = captions.captions(@game.shop.family)
 pub live is_planning = @game.phase == :workshop
 pub live can_undo = not @saved.value.moves.is_empty()
 

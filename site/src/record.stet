@@ -4,7 +4,6 @@ import extra/tree_view
 import widgets/dialog
 import widgets/tabs
 import ./badges { FactoryTag, NameTag }
-import ./captions
 import ./figure
 import ./parts { Kind }
 import ./play
@@ -70,7 +69,7 @@ view Sitter(generation: Size) {
     <small>
       if generation == 0 { "The founder" } else { "Generation {generation}" }
     </small>
-    <p>{captions.caption(play.game.shop.family, generation)}</p>
+    <p>{play.album_captions[generation]}</p>
     <div class="row">
       <button class="small" disabled={generation == 0} on.click={@shown = generation - 1}>
         "Older"
