@@ -24,11 +24,13 @@ These are proved for every game. The files are in site/src.
 - **Each part has exactly one recorded maker.** It's the one in the plan that was built, and no later move changes it. Undo removes the whole robot. (family.stet, workshop.stet, game.stet)
 - **A robot accepts a chore only if its actual limbs reach the work.** The work has to be within the arm's length of the shoulder, whose height is set by the legs, and no nearer than the arm can fold. A miss is measured to the millimeter, rounded up. A child does just the chores that it can reach, which are those that were foretold for its plan, and no chore is done twice. (reach.stet, game.stet)
 - **A plan is refused just when** it uses a robot that's retired, unborn, resting or too worn, or more spares than are left. The spares in the box and in the robots always come to five. The parent can always build the whole child, so you're never without a plan. (workshop.stet, game.stet)
+- **A maker has a reason just when one of its choices is refused, and the reason is true.** It's resting, or the plan already takes it to 8 notches, or the plan already uses every spare that's left. That one reason is right for all of its refused choices. The words that the board puts it in are only tested. (workshop.stet)
 - **The move that's asked for is the move that's made.** A build, an elder's help or leaving the garden is recorded whenever the rules allow it, and otherwise nothing changes. The claims give all that each does to the family, its wear, the spares, the chores and the blooms. (game.stet, diary.stet)
 - **A game is lost with its last bloom, and won by leaving the fiftieth garden with one.** Each chore that's left wilts a bloom, and a child who does all three alone opens one, up to six. A generation whose chores were all done never costs a bloom. (game.stet)
 - **A save always replays.** It's a list of moves, and one that has been decoded is loaded just if the rules allow them all. No list makes a replay panic. Recording a move, Undo and trying again all leave a list that replays, as any method that's added will have to. Undo takes off just the last move, and trying again stops in the workshop of the generation that was asked for. (diary.stet)
 - **No change to the save drops more than its last move, unless you've just said yes to a question.** That covers every button and key, and none of them can save in another way. The question's words are only tested. (app.stet)
-- **A happy accident** is just what's defined below, so a part with any error is never one. (family.stet)
+- **A happy accident** is just what's defined below, so a part with any error is never one. The family's count has each such part once. That the album and the ending both show that count is only tested. (family.stet)
+- **No caption is chosen three times in an album, or twice among ten generations in a row,** and building a robot changes no older one's. That each is true of its robot is only tested. So is that a line with a robot's number in it, which is the last resort, never reads the same as another caption. (captions.stet)
 - **Some shape of robot can do all of a generation's chores.** That doesn't say that a family can breed it. (garden.stet)
 
 Apart from the rule about asking, the proofs stop at the page, and no claim covers what a view draws. Most cover only calls that return, and only playing a move and replaying a save are proved never to panic.
@@ -36,6 +38,8 @@ Apart from the rule about asking, the proofs stop at the page, and no claim cove
 These are only tested.
 
 - All that the page draws and says. It's proved that a drawing is given the hip, shoulder and arm that the rules use (figure.stet), but not that it draws them. So tests measure sample robots from the SVG on each screen, out to both limits of every part, and follow a drawn arm to see that its hand lands on the work or misses by the stated gap. They also read back each maker's dots, the trace's tree, the records and the register, and see that no words are cut off in five sizes of window. A part's bend is only for looks, and comes from the eyes of the robots that handed it down.
+- That a chore's picture holds the hand and marks each miss, and that the verdicts, the limbs' choices and Build are in sight together, which is tried in eight sizes of window from 1024 by 640 up.
+- When the message about an unreadable save shows.
 - That each button and key asks for the right move, and that a key that's held acts just once.
 - That a click changes only the game that its tab was showing. If another tab has played on, the click just brings this one up to date.
 - Writing a save as JSON, the browser's storage, two tabs at once, and that the page loads a save only through `diary.read`. play.stet also checks at run time that its save replayed, and panics if it didn't.
@@ -55,13 +59,13 @@ These are only tested.
 
 - Each maker that has a disabled choice has the reason written under it: resting, too worn, or no spares left. No mouse is needed.
 - In a window of 1024 by 640 or more, the three verdicts, the choices for legs and work arm, and Build are in sight together, and none covers another.
-- A chore's picture shows the hand, just where the measurements put it. Every miss is marked at the work, however small it is.
-- A name tag has the color of the parts that its robot makes. The help and an early tip say so.
+- A chore's picture shows the hand, just where the measurements put it. Every miss is marked at the work with a red loop and a cross, however small it is.
+- A name tag has the color of the parts that its robot makes. The help and generation 5's tip say so.
 - No caption appears more than twice in an album, or twice among ten generations in a row. Each is true of its robot, and doesn't change as later robots are built.
 
 ## The code
 
-The rules are in parts, family, reach, garden, workshop, game, tracing and diary, which have no vars or views. play.stet has the game's state, and figure.stet turns measurements into a drawing's proportions. The rest are views and their words. gardener.tests has the players that the tests use.
+The rules are in parts, family, reach, garden, workshop, game, tracing and diary, which have no vars or views. play.stet has the game's state, figure.stet turns measurements into a drawing's proportions, and captions.stet chooses the album's captions. The rest are views and their words. gardener.tests has the players that the tests use.
 
 It uses Stet's look, tabs, dialogs, tooltips, shortcuts, icons, tree_view and data_table. These parts were left:
 
