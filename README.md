@@ -4,6 +4,7 @@ A little gardening robot wears out, so it measures itself and builds a child, us
 
 - **In the workshop,** choose which of the last five robots makes each of the child's five parts. You see every maker's result before you build. Work wears a robot, one robot a generation can rest, and there are five perfect spares.
 - **In the garden,** the child does whichever of three chores it can reach, and you can ask elders to do the rest. A chore that's left wilts one of six blooms, and the line ends with the last. The garden changes every ten generations, so you have to breed the faults that it needs.
+- **The look ahead** shows where the plan leads if the family is then left alone, and scores each choice by it.
 - **The album** shows the family growing stranger, and stars the parts whose errors cancelled. Open a photograph to trace any error back to the factory. The register lists every part's maker.
 
 The game is saved in the browser after each move, and any move can be undone. There's no Redo. Starting over and trying again from an earlier generation can't be undone, so they ask first. The **?** button has the rules in full.
@@ -55,10 +56,23 @@ These are only tested.
 - If the page opens on a save that it can't read, a new family starts, and a message says so until it's dismissed or a move is made, in any tab. The old text is set aside under the key `family.unread` at the next save. A bad save that arrives while a game is open gets no message, since that game goes on.
 - A happy accident is a part that comes out at exactly 0, from faults that pull at least 5 each way. The ending and the album's switch both count those parts. If fewer robots have them, the switch gives that number too.
 
+## The look ahead
+
+- It covers the current child and the next three generations, left alone: each parent builds every part, nobody rests, and no spare or elder is used. It ends early at generation 50, or with the last bloom. It's exactly what happens if you go on that way.
+- In the workshop it starts from the planned child. In the garden it starts from the child that was built, and its blooms allow for help that's been given. A finished game has none.
+- Each generation shows its number, name, picture, five errors, three verdicts and the blooms left after its garden.
+- The score counts the chores that these robots would reach with their own limbs, out of 12, or out of 9, 6 and 3 in generations 48, 49 and 50. A generation that would never be born reaches none. A chore that an elder took over is still a miss, but help that keeps the line alive lets later robots be born, and their chores count.
+- The summary gives the score, then the first miss if there is one, and then the loss or the win if the look ahead gets that far.
+- Each enabled choice, other than the body's, shows the score that the summary will have once it's chosen.
+- A foretold robot has a record, which is marked "Not built yet" and closes when the game changes, in any tab. Older leads from it to the real robots, and Younger never leads back.
+- It's only a look. It saves nothing, and no unbuilt robot is in the album, its charts, the register, the ending or the count of happy accidents.
+
 ## What the page has to show
 
 - Each maker that has a disabled choice has the reason written under it: resting, too worn, or no spares left. No mouse is needed.
-- In a window of 1024 by 640 or more, the three verdicts, the choices for legs and work arm, and Build are in sight together, and none covers another.
+- A resting robot's button reads "Wake".
+- In a window of 1024 by 640 or more, the three verdicts, the look ahead's summary, the choices for legs and work arm, and Build are in sight together, and none covers another.
+- All of the look ahead can be read at 360 by 740, and reached by keyboard. Choosing a maker feels instant, and moves no choice. The help and generation 3's tip explain the look ahead and the scores.
 - A chore's picture shows the hand, just where the measurements put it. Every miss is marked at the work with a red loop and a cross, however small it is.
 - A name tag has the color of the parts that its robot makes. The help and generation 5's tip say so.
 - No caption appears more than twice in an album, or twice among ten generations in a row. Each is true of its robot, and doesn't change as later robots are built.
