@@ -18,7 +18,7 @@
 
 .note, .rest { height: 1.5rem; min-height: 0; line-height: 1.5rem; }
 .rest { padding: 0 0.5rem; font-size: 0.75rem; }
-.rest[aria-pressed="true"] { background: #cfe8f6; border-color: #4a8db3; color: var(--ink); }
+.rest.asleep { background: #cfe8f6; border-color: #4a8db3; color: var(--ink); }
 
 .crate { fill: #dcb47c; stroke: var(--ink); stroke-width: 1.5; stroke-linejoin: round; }
 .cog { fill: #d5dade; stroke: #7d868e; stroke-width: 5; stroke-dasharray: 4 3.85; paint-order: stroke; }

@@ -68,6 +68,7 @@ view WearMeter(robot: Size) {
 
 view RestButton(robot: Size) {
   live is_resting = play.plan.resting == robot
+  live verb = if @is_resting { "Wake" } else { "Rest" }
   live is_busy = play.plan.jobs_for(:robot(robot)) > 0
 
   if not workshop.is_on_bench(robot, play.game.generation() + 1) {
@@ -83,12 +84,12 @@ view RestButton(robot: Size) {
   } else {
     <button
       class="small rest"
-      aria-label="Rest {play.names[robot]}"
-      aria-pressed={@is_resting}
+      class.asleep={@is_resting}
+      aria-label="{@verb} {play.names[robot]}"
       data-tip="One robot a generation can rest. It loses all its wear, but does no work."
       on.click={play.toggle_rest(robot)}
     >
-      if @is_resting { "Resting" } else { "Rest" }
+      {@verb}
     </button>
   }
 }

@@ -101,7 +101,7 @@ test "the board says why a maker's choices are disabled, and follows the plan" {
 
   tap(tab, "Rest Mabel")
   expect reasons(tab) == ["Resting", too_worn, too_worn, "", ""]
-  tap(tab, "Rest Mabel")
+  tap(tab, "Wake Mabel")
   tap(tab, "Legs by Mabel")
   expect reasons(tab) == [too_worn, too_worn, too_worn, "", ""]
   expect tab.is_checked("Legs by Mabel") and tab.is_enabled("Legs by Mabel")
@@ -167,8 +167,9 @@ test "only one robot rests at a time, and a second press wakes it" {
   tab = open_game(2)
   tab.click("Rest Mabel")
   tab.click("Rest Parsnip")
-  expect tab.texts(css("button.rest")) == ["Rest", "Resting"]
-  tab.click("Rest Parsnip")
+  expect tab.texts(css("button.rest")) == ["Rest", "Wake"]
+  expect reasons(tab) == ["", "Resting", "", ""]
+  tab.click("Wake Parsnip")
   expect tab.texts(css("button.rest")) == ["Rest", "Rest"]
 }
 
