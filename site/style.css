@@ -70,7 +70,7 @@ dialog { border: 2px solid var(--ink); border-radius: 1rem; background: var(--sh
 
 @media (width < 1000px) {
   .tools { margin-inline-start: auto; }
-  .play { grid-template: "nursery" "scenes" "board" / minmax(0, 1fr); padding-bottom: 4rem; }
+  .play { grid-template: "nursery" "scenes" "board" / minmax(0, 1fr); }
 }
 
 @media (max-width: 820px) {

@@ -8,6 +8,7 @@ import ./diary
 import ./ending { Ending }
 import ./guide { Help }
 import ./helpers { Helpers }
+import ./look_ahead { LookAhead }
 import ./nursery { Nursery }
 import ./planner { Planner }
 import ./play
@@ -123,4 +124,5 @@ view Workshop() {
     if play.is_planning { <Planner/> } else { <Helpers/> }
     <Nursery/>
   </div>
+  <LookAhead/>
 }

@@ -329,11 +329,13 @@ test "no words are cut off, on any screen in any size of window" {
   expect tab.count(css(".ending")) == 1
 }
 
-// The verdicts, the limbs' choices and Build are wholly in the window, and none covers another.
+// The verdicts, the summary, the limbs' choices and Build are wholly in the window, and none covers
+// another.
 fn expect_planning_in_sight(tab: BrowserTab, width: Int, height: Int, makers: Int) {
   tab.resize(width, height)
-  boxes = tab.bounding_boxes(css(".verdict, .part-legs .choice, .part-arm .choice, .go-on"))
-  expect boxes.size == 3 + 2 * makers + 1
+  boxes =
+    tab.bounding_boxes(css(".verdict, .summary, .part-legs .choice, .part-arm .choice, .go-on"))
+  expect boxes.size == 3 + 1 + 2 * makers + 1
   covers = tab.bounding_boxes(css(".scene > svg, .reason, .advice, .masthead, .lost-save"))
   for at, box in boxes {
     expect box.x >= 0.0 and box.x + box.width <= F64(width)
@@ -355,7 +357,7 @@ const roomy_windows: List<(Int, Int)> = [
   (2560, 640),
 ]
 
-test "from 1024 by 640 up, the verdicts, the limbs' choices and Build are in sight together" {
+test "from 1024 by 640 up, the verdicts, the summary, the limbs' choices and Build are in sight" {
   set_time_limit(120s)
   (generations, style, child) =
     each((30, Style.breeder, "Axle"), (4, Style.careless, "Thistle"), (3, Style.careless, "Teasel"))

@@ -1,6 +1,7 @@
 // The row of ancestors who are still at work, which heads the columns of choices below it.
 import icons { Icon }
 import ./badges { FactoryTag, NameTag }
+import ./look_ahead { Summary }
 import ./parts { max_wear }
 import ./play
 import ./record
@@ -16,6 +17,7 @@ pub view Bench(children: view(), foot: view(Maker)) {
       <Ancestor robot={robot}>foot(:robot(robot))</Ancestor>
     }
     <Spares>foot(:factory)</Spares>
+    <Summary/>
   </div>
 }
 

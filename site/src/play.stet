@@ -5,6 +5,7 @@ import ./captions
 import ./diary { Diary }
 import ./family { Robot }
 import ./figure { Figure }
+import ./foresight
 import ./game { Move }
 import ./garden { Level, Seed }
 import ./parts { Kind }
@@ -54,6 +55,9 @@ pub live child = if @is_planning {
 } else {
   @game.robot(@game.youngest())
 }
+
+// Where the family goes from that robot, if it's left alone.
+pub live ahead = foresight.foresee(@game, @plan)
 
 pub live childs_name = @names[@game.generation()]
 

@@ -1,0 +1,87 @@
+// Where the family is heading: a summary beside the bench, and a card for each generation.
+import icons { Icon }
+import ./foresight { Foresight, Prospect }
+import ./garden { Level }
+import ./parts { Kind }
+import ./play
+import ./robot_picture { Portrait }
+import ./words
+import ./figure
+
+pub view Summary() {
+  ahead = play.ahead else return
+
+  <div class="board-end summary" class.troubled={ahead.first_miss() is not none}>
+    <p role="status">
+      <b>"Left alone: {ahead.score()} of {ahead.full_score()} chores."</b>
+      if ahead.first_miss() is some(generation) { " First miss in generation {generation}." }
+      if ahead.phase == :wilted {
+        " The last bloom wilts in generation {ahead.family.youngest()}."
+      }
+      if ahead.phase == :flourished { " The line lasts." }
+    </p>
+    <button class="link" on.click={Window.focus("look-ahead")}>
+      <Icon name={icons.telescope}/>
+      "Look ahead"
+    </button>
+  </div>
+}
+
+pub view LookAhead() {
+  ahead = play.ahead else return
+
+  <section class="look-ahead" id="look-ahead" tabindex="-1" aria-label="The look ahead">
+    <header>
+      <h2>"If the family is left alone"</h2>
+      <small>"Each parent builds every part, with no rest, spare or elder's help."</small>
+    </header>
+    <div class="prospects">
+      for at, prospect in ahead.prospects key at { <Card ahead={ahead} prospect={prospect}/> }
+
+      // These keep the page's height, or a worse plan could scroll the choices under the pointer.
+      for _ in ahead.prospects.size..ahead.generations { <p class="never-born">"Never born"</p> }
+    </div>
+  </section>
+}
+
+view Card(ahead: Foresight, prospect: Prospect) {
+  live name = play.names[prospect.generation]
+  live robot = ahead.family.robots[prospect.generation]
+  live is_built = prospect.generation <= play.game.youngest()
+
+  <article class="prospect" class.troubled={prospect.has_miss()} aria-label={@name}>
+    <header>
+      <h3>{@name}</h3>
+      <small>"Generation {prospect.generation}"</small>
+    </header>
+    <div class="likeness" class.on-paper={not @is_built}>
+      <Portrait
+        robot={figure.figure(ahead.family, @robot)}
+        label={@name}
+        mood={if prospect.has_miss() { :worried } else { :cheerful }}
+      />
+      <small>
+        if @is_built { "Built" } else { "Not built yet" }
+      </small>
+    </div>
+    <dl class="errors">
+      for kind in Kind.all {
+        <div><dt>{kind.label}</dt><dd>{words.measurement(kind, @robot.shape.at(kind))}</dd></div>
+      }
+    </dl>
+    <ul class="tasks">
+      for level in Level.all {
+        verdict = prospect.verdicts[Int(level)]
+        <li class.miss={verdict != :within}>
+          <Icon name={if verdict == :within { icons.check } else { icons.x }}/>
+          <span>{garden.chore(play.game.seed, prospect.generation, level).task.label}</span>
+          <b>{words.reach_text(verdict)}</b>
+        </li>
+      }
+    </ul>
+    <p class="blooms-left" class.miss={prospect.blooms == 0}>
+      <Icon name={icons.flower}/>
+      "{prospect.blooms.with_noun("bloom")} left"
+    </p>
+  </article>
+}

@@ -1,0 +1,139 @@
+import test_tabs { BrowserTab, css }
+import ./game { Game }
+import ./gardener
+import ./visit { go_on, open_game, open_save, save_of, windows }
+
+with test_tabs
+
+fn summary(tab: BrowserTab) -> Text { tab.texts(css(".summary p")).join("") }
+
+fn names(tab: BrowserTab) -> List<Text> { tab.texts(css(".prospect h3")) }
+
+fn blooms(tab: BrowserTab) -> Text {
+  tab.texts(css(".blooms-left")).map(text => "{text.cut(' ').0}").join(", ")
+}
+
+// One card's errors and then its verdicts.
+fn card(tab: BrowserTab, name: Str) -> Text {
+  place = ".prospect[aria-label={name}]"
+  "{tab.texts(css("{place} dd")).join(" ")}: {tab.texts(css("{place} li b")).join(", ")}"
+}
+
+const all_within = "Within reach, Within reach, Within reach"
+
+test "a new family's first four generations reach every chore" {
+  tab = open_game()
+  expect summary(tab) == "Left alone: 12 of 12 chores."
+  expect names(tab).map(name => "{name} {card(tab, name)}") == [
+    "Parsnip −1% −2% +4% −7° +4%: {all_within}",
+    "Fennel −5% 0% +6% −11° +6%: {all_within}",
+    "Dot −10% +5% +11% −16° +11%: {all_within}",
+    "Teasel −16% +15% +21% −22° +21%: {all_within}",
+  ]
+  expect blooms(tab) == "6, 6, 6, 6" and tab.count(css(".miss, .troubled")) == 0
+  expect tab.texts(css(".likeness small")) == List.filled(4, "Not built yet")
+}
+
+test "a loss is foretold, and leaving the family alone brings just that loss" {
+  tab = open_game(3)
+  expect summary(tab)
+    == "Left alone: 4 of 12 chores. First miss in generation 5. The last bloom wilts in generation 7."
+  expect names(tab) == ["Teasel", "Thistle", "Crank", "Bramble"] and blooms(tab) == "6, 4, 1, 0"
+  expect tab.texts(css(".prospect header small")) == [4, 5, 6, 7].map(it => "Generation {it}")
+  cards = names(tab).map(name => card(tab, name))
+  expect cards == [
+    "−16% +15% +21% −22° +21%: {all_within}",
+    "−20% +33% +39% −26° +39%: Within reach, 20 mm too close, 28 mm too close",
+    "−15% +64% +70% −21° +70%: 5 mm too close, 120 mm too close, 106 mm too close",
+    "+10% +80% +80% +4° +80%: 113 mm too close, 151 mm too close, 82 mm too close",
+  ]
+  expect tab.texts(css("[aria-label=Thistle] li.miss span"))
+    == ["Pick the tomato", "Pick the strawberry"]
+  expect tab.count(css("li.miss")) == 8 and tab.count(css(".prospect.troubled")) == 3
+
+  for at, left in [6, 4, 1, 0] {
+    errors = tab.texts(css(".choice:has(:checked) .error")).join(" ")
+    expect "{errors}: {tab.texts(css(".verdict")).join(", ")}" == cards[at]
+    go_on(tab)
+    go_on(tab)
+    expect tab.count(css(".bloom.open")) == left
+  }
+
+  expect tab.has_text(css(".epilogue"), "The last bloom wilted in generation 7.")
+  expect tab.count(css(".summary, .look-ahead")) == 0
+}
+
+test "the look ahead follows the plan" {
+  tab = open_game(3)
+  tab.click("Eye by the factory")
+  expect summary(tab) == "Left alone: 8 of 12 chores. First miss in generation 5."
+  expect blooms(tab) == "6, 5, 4, 2"
+}
+
+test "a generation that would never be born isn't shown, but is still counted" {
+  tab = open_game(5)
+  expect names(tab) == ["Crank", "Bramble"] and blooms(tab) == "1, 0"
+  expect summary(tab)
+    == "Left alone: 0 of 12 chores. First miss in generation 6. The last bloom wilts in generation 7."
+  expect tab.count(css(".never-born")) == 2
+}
+
+// The breeder has just built generation 30, and has yet to ask for help.
+fn dowels_garden() -> BrowserTab {
+  var game = Game(0)
+  var moves = gardener.play(edit game, :breeder, 29)
+  moves.push(gardener.play(edit game, :breeder, 30)[0])
+  open_save(save_of(0, moves))
+}
+
+test "in the garden, an elder's help changes the blooms and not the score" {
+  tab = dowels_garden()
+  expect names(tab) == ["Dowel", "Axle", "Shim", "Washer"] and blooms(tab) == "5, 4, 3, 4"
+  expect tab.texts(css(".likeness small"))[..2] == ["Built", "Not built yet"]
+  expected = "Left alone: 9 of 12 chores. First miss in generation 30."
+  expect summary(tab) == expected
+  tab.click("Fill the bird feeder: ask Spud")
+  expect blooms(tab) == "6, 5, 4, 5" and summary(tab) == expected
+  expect card(tab, "Dowel").ends_with(": 7 mm too far, Within reach, Within reach")
+  tab.click("Undo")
+  expect blooms(tab) == "5, 4, 3, 4"
+}
+
+test "each generation has its own chores, even in the next chapter" {
+  tab = open_game(29, :breeder)
+  expect tab.texts(css(".tasks span"))[..6] == [
+    "Fill the bird feeder", "Comb the cattail", "Greet the frog",
+    "Dust the sunflower", "Tickle the cactus", "Evict the snail",
+  ]
+}
+
+test "the look ahead ends at generation 50, and says if the line lasts" {
+  tab = open_game(47, :breeder)
+  expect names(tab) == ["Moss", "Marrow", "Nettle"] and blooms(tab) == "5, 4, 2"
+  expect summary(tab) == "Left alone: 5 of 9 chores. First miss in generation 48. The line lasts."
+  expect tab.count(css(".never-born")) == 0
+
+  last = open_game(49, :breeder)
+  expect names(last) == ["Nettle"]
+  expect summary(last) == "Left alone: 2 of 3 chores. First miss in generation 50. The line lasts."
+  last.click("Work arm by Clank")
+  expect summary(last) == "Left alone: 3 of 3 chores. The line lasts."
+  go_on(last)
+  go_on(last)
+  expect last.is_visible("Fifty generations, and still useful")
+  expect last.count(css(".summary, .look-ahead")) == 0
+}
+
+test "no words of the look ahead are cut off, and its link brings it into sight" {
+  set_time_limit(120s)
+  (width, height) = windows[each(0..windows.size)]
+  tab = open_game(3)
+  tab.resize(width, height)
+  expect not tab.overflows_horizontally(css("html, .summary, .summary p, .look-ahead :not(svg *)"))
+  tab.press_in("Look ahead", "enter")
+  expect tab.is_focused(css(".look-ahead"))
+  build = tab.bounding_box(css(".go-on"))
+  for box in tab.bounding_boxes(css(".prospect")) {
+    expect box.y >= 0.0 and box.y + box.height <= F64(height) and not box.overlaps(build)
+  }
+}
