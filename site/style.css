@@ -37,6 +37,9 @@ dialog { border: 2px solid var(--ink); border-radius: 1rem; background: var(--sh
 .lost-save { display: flex; align-items: center; justify-content: space-between; gap: 0.7rem; padding-block: 0.25rem; }
 .lost-save button { flex: none; }
 
+/* In a short window the chores' pictures make room for that message. */
+.lost-save ~ main { --least-scene: 8.5rem; }
+
 .play {
   display: grid;
   grid-template: "nursery scenes" auto "nursery board" 1fr / 17.5rem minmax(0, 1fr);

@@ -1,7 +1,8 @@
 import test_tabs { BrowserTab, css }
 import ./game { Game }
 import ./gardener
-import ./visit { go_on, open_game, open_save, save_of, windows }
+import ./parts { Kind }
+import ./visit { game_after, go_on, open_game, open_save, save_of, windows }
 
 with test_tabs
 
@@ -136,4 +137,87 @@ test "no words of the look ahead are cut off, and its link brings it into sight"
   for box in tab.bounding_boxes(css(".prospect")) {
     expect box.y >= 0.0 and box.y + box.height <= F64(height) and not box.overlaps(build)
   }
+}
+
+fn choice(label: Str) -> Text { ".choice:has([aria-label='{label}'])" }
+
+// The score that a choice shows, or a dash.
+fn score(tab: BrowserTab, label: Str) -> Text {
+  expect tab.count(css(choice(label))) == 1
+  tab.texts(css("{choice(label)} .score")).first() else "-"
+}
+
+fn scores(tab: BrowserTab, maker: Str) -> Text {
+  Kind.all.map(kind => score(tab, "{kind.label} by {maker}")).join(" ")
+}
+
+test "each enabled choice has a score, apart from the body's" {
+  first = open_game()
+  expect scores(first, "Mabel") == "12/12 12/12 12/12 12/12 -"
+  expect scores(first, "the factory") == "12/12 11/12 12/12 12/12 -"
+
+  tab = open_game(3)
+  expect scores(tab, "Mabel") == "3/12 6/12 7/12 5/12 -"
+  expect scores(tab, "Dot") == "4/12 4/12 4/12 4/12 -"
+  expect scores(tab, "the factory") == "4/12 7/12 7/12 8/12 -"
+  expect scores(tab, "Parsnip") == "- - - - -" and scores(tab, "Fennel") == "- - - - -"
+  expect tab.attribute("Eye by the factory", "aria-description") == "0°. Scores 8 of 12. "
+
+  before = summary(tab)
+  tab.click("Rest Mabel")
+  expect tab.texts(css("[data-generation='0'] .rest")) == ["Wake"]
+  expect scores(tab, "Mabel") == "- - - - -" and summary(tab) == before
+}
+
+test "a score allows for the choices that are already made" {
+  tab = open_game(3)
+  tab.click("Eye by the factory")
+  expect score(tab, "Ruler arm by the factory") == "12/12"
+  tab.click("Ruler arm by the factory")
+  expect summary(tab) == "Left alone: 12 of 12 chores."
+}
+
+test "a score can see past the foretold loss, and is out of less near the end" {
+  expect score(open_game(5), "Work arm by the factory") == "6/12"
+  expect score(open_game(49, :breeder), "Work arm by Clank") == "3/3"
+}
+
+fn choices_after(generations: Int, style: gardener.Style) -> List<Text> {
+  names = words.names(0)
+  makers = game_after(generations, style).bench().map(robot => names[robot]) + ["the factory"]
+  Kind.all.flat_map(kind => makers.map(maker => "{kind.label} by {maker}"))
+}
+
+test "a choice's score is the one that the summary shows once it's chosen" {
+  set_time_limit(120s)
+  (generations, style) =
+    each((4, gardener.Style.careless), (30, gardener.Style.breeder), (47, gardener.Style.breeder))
+  tab = open_game(generations, style)
+  var tried = 0
+  for label in choices_after(generations, style) {
+    shown = score(tab, label)
+    expect (shown == "-") == (tab.is_disabled(label) or label.starts_with("Body"))
+    if shown == "-" { continue }
+
+    tab.click(label)
+    expect summary(tab).starts_with("Left alone: {shown.replace("/", " of ")} chores.")
+    tried += 1
+  }
+
+  expect tried >= 8
+}
+
+test "the summary and the scores can be read on a small laptop and on a phone" {
+  set_time_limit(120s)
+  (width, height) = each((1024, 640), (360, 740))
+  tab = open_game(30, :breeder)
+  tab.resize(width, height)
+  expect summary(tab) == "Left alone: 9 of 12 chores. First miss in generation 31."
+  for (label, expected) in [("Ruler arm by Lentil", "11/12"), ("Work arm by the factory", "3/12")] {
+    expect score(tab, label) == expected
+    strip = tab.bounding_box(css("{choice(label)} .score"))
+    expect tab.bounding_boxes(css(".error, .dots")).all(box => not box.overlaps(strip))
+  }
+
+  expect not tab.overflows_horizontally(css("html, .score, .summary p"))
 }

@@ -10,6 +10,7 @@
   background: oklch(0.955 calc(var(--chroma) * 0.25) var(--hue));
   font-size: 0.92rem;
   font-variant-numeric: tabular-nums;
+  line-height: 1.15;
   transition: background 0.15s;
 }
 .choice:hover { border-color: oklch(0.7 var(--chroma) var(--hue)); }
@@ -26,6 +27,14 @@
 .dots i { width: 7px; height: 7px; border: 1px solid currentColor; border-radius: 50%; }
 .dots .reached { background: currentColor; }
 
+.score-tag { display: inline-flex; align-items: center; justify-content: center; gap: 2px; padding: 0 0.25rem; border-radius: 0.3rem; background: #33291f1c; color: var(--ink); font-size: 0.7rem; font-weight: 400; line-height: 0.9rem; }
+.score-tag :global(svg) { width: 0.65rem; height: 0.65rem; }
+.legend { margin-top: 0.3rem; }
+
+/* A score is a strip along the foot of its choice, which has the room whether or not there's one. */
+.part:not(.part-body) .choice { height: 2.75rem; padding-bottom: 0.9rem; }
+.score { position: absolute; inset: auto 0 0; padding: 0; border-radius: 0 0 0.45rem 0.45rem; pointer-events: none; }
+
 .sparkle { position: absolute; top: -0.65rem; right: -0.3rem; color: var(--gold); font-size: 1.1rem; -webkit-text-stroke: 1px var(--ink); pointer-events: none; }
 
 .breakdown { display: flex; gap: 0; margin: 0; text-align: center; line-height: 1.15; }
@@ -35,7 +44,8 @@
 .spare { margin: 0; color: var(--faint-ink); font-size: 0.8rem; text-align: center; }
 
 @media (max-width: 1260px) {
-  .choice { flex-direction: column; gap: 1px; line-height: 1.15; }
+  .choice { flex-direction: column; gap: 1px; }
+  .part:is(.part-legs, .part-arm) .choice { height: 2.9rem; }
   .reason { font-size: 0.7rem; }
 }
 

@@ -1,6 +1,8 @@
 // Where the player picks a maker for each part, and sees how each maker's would come out.
+import icons { Icon }
 import ./bench { Bench }
 import ./figure
+import ./foresight
 import ./garden { Level }
 import ./parts { Causes, Kind }
 import ./play
@@ -12,6 +14,10 @@ pub view Planner() {
     <Bench>
       <h2>"Who builds each part?"</h2>
       <small>"Each figure is how far that maker's part would be from the blueprint."</small>
+      <small class="legend">
+        <span class="score-tag"><Icon name={icons.telescope}/>"Score"</span>
+        " is the chores that the family would then reach, left alone."
+      </small>
       view foot(maker) { <Reason maker={maker}/> }
     </Bench>
     for kind in Kind.all { <PartRow kind={kind}/> }
@@ -68,6 +74,8 @@ view Choice(kind: Kind, maker: Maker, name: Str) {
   live paint = figure.paint_from(@child.origins.at(kind))
   live in_reach = Level.all.map(level => play.game.would_reach(@option, level))
   live is_limb = kind is :legs | :arm
+  live ahead = if kind == :body { none } else { foresight.foresee(play.game, @option) }
+  live score = @ahead.map(it => "Scores {it.score()} of {it.full_score()}. ") else ""
   live remark = if @objection is some(objection) {
     some("{explain(objection)}")
   } else if @is_happy {
@@ -83,7 +91,7 @@ view Choice(kind: Kind, maker: Maker, name: Str) {
       type="radio"
       name={kind.name}
       aria-label="{kind.label} by {name}"
-      aria-description="{@error}. {@remark else ""}"
+      aria-description="{@error}. {@score}{@remark else ""}"
       checked={play.plan.makers.at(kind) == maker}
       disabled={@objection is not none}
       on.change={play.choose_maker(kind, maker)}
@@ -92,6 +100,12 @@ view Choice(kind: Kind, maker: Maker, name: Str) {
     if @is_limb {
       <span class="dots">
         for at, is_reached in @in_reach key at { <i class.reached={is_reached}></i> }
+      </span>
+    }
+    if @ahead is some(ahead) {
+      <span class="score-tag score">
+        <Icon name={icons.telescope}/>
+        "{ahead.score()}/{ahead.full_score()}"
       </span>
     }
     if @is_happy { <span class="sparkle" aria-hidden="true">"★"</span> }

@@ -199,7 +199,8 @@ test "each maker's dots show what its limb would reach, along with the other lim
   expect tab.texts(css(".part-arm .error")) == ["−7%", "−5%", "0%", "+10%", "+33%", "0%"]
   expect dots(tab, :legs) == ["●○●", "●○○", "●○○", "●○○", "●○○", "●○●"]
   expect dots(tab, :arm) == ["○●●", "○●●", "●●●", "●●●", "●○○", "●●●"]
-  expect tab.attribute("Legs by Mabel", "aria-description") == "−6%. Reaches 2 of the 3 chores"
+  expect tab.attribute("Legs by Mabel", "aria-description")
+    == "−6%. Scores 2 of 12. Reaches 2 of the 3 chores"
   tab.click("Work arm by Mabel")
   expect dots(tab, :legs) == ["●●●", "●●●", "○●●", "○●●", "○●●", "●●●"]
   tab.click("Legs by the factory")
