@@ -53,7 +53,7 @@
 }
 
 @media (max-width: 820px) {
-  .summary { grid-template-columns: 1fr auto; align-content: center; align-items: center; gap: 0.5rem; min-height: 4.9em; padding-block: 0; }
+  .summary { grid-template-columns: 1fr auto; align-content: center; align-items: center; gap: 0.5rem; min-height: 5em; padding-block: 0; }
   .look-ahead { padding-inline: 0.5rem; }
   .prospects { grid-template-columns: repeat(2, minmax(0, 1fr)); gap: 0.3rem; }
 }

@@ -221,3 +221,26 @@ test "the summary and the scores can be read on a small laptop and on a phone" {
 
   expect not tab.overflows_horizontally(css("html, .score, .summary p"))
 }
+
+// How far down the page each choice is, and then the page's foot. If that rose, a window that's
+// scrolled near to it would slide.
+fn places(tab: BrowserTab) -> List<(F64, F64)> {
+  top = tab.bounding_box(css(".page")).y
+  tab.bounding_boxes(css(".choice, .look-ahead"))
+    .map(box => (box.x.round(), (box.y + box.height - top).round()))
+}
+
+test "choosing a maker moves no choice, in any size of window" {
+  set_time_limit(240s)
+  (width, height) = windows[each(0..windows.size)]
+  (generations, style) = each((5, gardener.Style.careless), (46, gardener.Style.breeder))
+  tab = open_game(generations, style)
+  tab.resize(width, height)
+  before = places(tab)
+  for label in choices_after(generations, style) {
+    if tab.is_disabled(label) { continue }
+
+    tab.click(label)
+    expect (label, places(tab)) == (label, before)
+  }
+}

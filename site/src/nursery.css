@@ -42,5 +42,9 @@
   .about { font-size: 0.82rem; }
   .about h2 { font-size: 1.2rem; }
   .happy { font-size: 0.7rem; }
+
+  /* The board is below these words, so they have to wrap alike for every plan. */
+  .touch b { display: inline-block; min-width: 1.8em; text-align: center; }
+
   .go-on { position: fixed; inset: auto 0.75rem 0.75rem; z-index: 3; max-width: 24rem; margin-inline: auto; box-shadow: 0 3px 12px #33291f66; }
 }

@@ -55,6 +55,7 @@
 }
 
 @media (max-width: 820px) {
+  .breakdown, .spare { height: 0.9rem; line-height: 0.9rem; }
   .breakdown { justify-content: end; gap: 0.7rem; }
   .breakdown div { display: flex; flex: none; align-items: baseline; gap: 0.25rem; }
   .breakdown dd { font-size: 0.75rem; }

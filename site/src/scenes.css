@@ -49,5 +49,7 @@ figcaption { display: grid; align-content: start; margin: 0; padding: 0.3rem 0.7
 @media (max-width: 640px) {
   .scene { border-radius: 0.7rem; }
   figcaption { padding: 0.2rem 0.3rem; font-size: 0.66rem; }
-  .verdict { font-size: 0.68rem; }
+
+  /* A miss may take two lines, which mustn't push the choices down. */
+  .verdict { min-height: 2.5em; font-size: 0.68rem; }
 }
