@@ -12,6 +12,7 @@
 .prospects { display: grid; grid-template-columns: repeat(4, minmax(0, 1fr)); grid-auto-rows: 1fr; gap: 0.6rem; margin-top: 0.4rem; }
 
 .prospect {
+  position: relative;
   display: grid;
   grid-template-columns: min(42%, 7rem) minmax(0, 1fr);
   align-content: start;
@@ -27,8 +28,13 @@
 .prospect header { justify-content: space-between; }
 .prospect h3 { margin: 0; font-size: 1.05rem; }
 
-.likeness { display: grid; align-content: end; border-radius: 0.5rem; background: #fdf0c8; overflow: hidden; text-align: center; }
+.likeness { display: grid; align-content: end; border-radius: 0.5rem; background: #fdf0c8; text-align: center; }
 .likeness.on-paper { background: #dcebf5; }
+.likeness button { position: static; display: block; padding: 0; border-radius: 0.5rem; }
+
+/* A click anywhere on the card opens the record. */
+.likeness button::after { content: ""; position: absolute; inset: 0; }
+.prospect:hover { box-shadow: 0 0 0 2px var(--gold); }
 .likeness small { color: var(--ink); font-size: 0.9em; }
 
 .errors { display: flex; flex-direction: column; justify-content: space-evenly; gap: 0; margin: 0; }

@@ -4,6 +4,7 @@ import ./foresight { Foresight, Prospect }
 import ./garden { Level }
 import ./parts { Kind }
 import ./play
+import ./record
 import ./robot_picture { Portrait }
 import ./words
 import ./figure
@@ -33,7 +34,7 @@ pub view LookAhead() {
   <section class="look-ahead" id="look-ahead" tabindex="-1" aria-label="The look ahead">
     <header>
       <h2>"If the family is left alone"</h2>
-      <small>"Each parent builds every part, with no rest, spare or elder's help."</small>
+      <small>"Each parent builds every part. Open a robot to trace its errors."</small>
     </header>
     <div class="prospects">
       for at, prospect in ahead.prospects key at { <Card ahead={ahead} prospect={prospect}/> }
@@ -55,11 +56,17 @@ view Card(ahead: Foresight, prospect: Prospect) {
       <small>"Generation {prospect.generation}"</small>
     </header>
     <div class="likeness" class.on-paper={not @is_built}>
-      <Portrait
-        robot={figure.figure(ahead.family, @robot)}
-        label={@name}
-        mood={if prospect.has_miss() { :worried } else { :cheerful }}
-      />
+      <button
+        class="plain"
+        aria-label="{@name}'s record"
+        on.click={record.open(prospect.generation)}
+      >
+        <Portrait
+          robot={figure.figure(ahead.family, @robot)}
+          label={@name}
+          mood={if prospect.has_miss() { :worried } else { :cheerful }}
+        />
+      </button>
       <small>
         if @is_built { "Built" } else { "Not built yet" }
       </small>

@@ -244,3 +244,30 @@ test "choosing a maker moves no choice, in any size of window" {
     expect (label, places(tab)) == (label, before)
   }
 }
+
+test "looking ahead leaves no mark on the album, the register or the save" {
+  tab = open_game()
+  before = tab.stored(:local, "family")
+  tab.click("Fennel's record")
+  expect tab.texts(css(".part-tab b"))[1] == "0%"
+  tab.click("Close")
+  tab.click("Album")
+  expect tab.texts(css(".photo b")) == ["Mabel the founder"] and tab.count(css(".chart")) == 0
+  expect tab.is_visible("Only the happy accidents (0)")
+  tab.click("Register")
+  expect tab.texts(css("tbody button")) == ["Mabel"]
+  expect tab.stored(:local, "family") == before and tab.stored_keys(:local) == ["family"]
+  expect tab.is_disabled("Undo")
+}
+
+test "the keyboard reaches each foretold robot's record" {
+  tab = open_game(3)
+  tab.press_in("Look ahead", "enter")
+  for name in ["Teasel", "Thistle", "Crank", "Bramble"] {
+    tab.press("tab")
+    expect tab.is_focused("{name}'s record")
+    tab.press("enter")
+    expect tab.texts(css(".sitter h2")) == [name]
+    tab.press("escape")
+  }
+}

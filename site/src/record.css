@@ -13,6 +13,8 @@
 .sitter h2 { font-size: 1.6rem; }
 .sitter p { min-height: 3.2em; font-family: var(--font-heading); font-size: 1.1rem; font-style: italic; line-height: 1.3; }
 .photo { width: 100%; border-radius: 0.6rem; background: linear-gradient(#fdf0c8 93%, #b9d58b 93%); }
+.photo.on-paper { background: #dcebf5; }
+.sitter .unbuilt { color: var(--rust); font-style: normal; font-weight: 700; }
 
 .parts { min-width: 0; }
 .parts h3 { margin: 1rem 0 0.4rem; font-size: 1.1rem; }

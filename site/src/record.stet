@@ -14,17 +14,31 @@ import ./words { measurement, signed }
 var shown: Size? = none
 var kind = Kind.legs
 
-pub fn open(generation: Size, part: Kind = :legs) { (@shown, @kind) = (generation, part) }
+// Whether the robot had yet to be built when its record was opened.
+var is_foretold = false
 
-// Another tab may take back the robot that's being shown.
+// A real robot's record sees only the real family, so it can't lead on to a foretold one.
+live kin = if @is_foretold and play.ahead is some(ahead) {
+  ahead.family
+} else {
+  play.game.shop.family
+}
+
+pub fn open(generation: Size, part: Kind = :legs) {
+  (@shown, @kind, @is_foretold) = (generation, part, generation > play.game.youngest())
+}
+
+// Another tab may take back the robot that's being shown, or change what was foretold.
 task close_if_unbuilt {
-  restart on play.game.youngest()
+  restart on play.game, play.plan
 
-  if @shown is some(generation) and generation > play.game.youngest() { @shown = none }
+  if @shown is some(generation) and (@is_foretold or generation > play.game.youngest()) {
+    @shown = none
+  }
 }
 
 pub view RecordDialog() {
-  if @shown is some(generation) and generation <= play.game.youngest() {
+  if @shown is some(generation) and generation <= @kin.youngest() {
     <dialog.Dialog
       class="record"
       aria-label="{play.names[generation]}'s record"
@@ -42,7 +56,7 @@ pub view RecordDialog() {
           view label(part) {
             <span class="part-tab">
               <small>{part.label}</small>
-              <b>{measurement(part, play.game.robot(generation).shape.at(part))}</b>
+              <b>{measurement(part, @kin.robots[generation].shape.at(part))}</b>
             </span>
           }
         </tabs.Tabs>
@@ -62,22 +76,26 @@ view Sitter(generation: Size) {
   live name = play.names[generation]
 
   <div class="sitter">
-    <div class="photo">
-      <Portrait robot={play.figure_of(play.game.robot(generation))} label={@name}/>
+    <div class="photo" class.on-paper={@is_foretold}>
+      <Portrait robot={figure.figure(@kin, @kin.robots[generation])} label={@name}/>
     </div>
     <h2>{@name}</h2>
     <small>
       if generation == 0 { "The founder" } else { "Generation {generation}" }
     </small>
-    <p>{play.album_captions[generation]}</p>
+    if @is_foretold {
+      <p class="unbuilt">"Not built yet"</p>
+    } else {
+      <p>{play.album_captions[generation]}</p>
+    }
     <div class="row">
-      <button class="small" disabled={generation == 0} on.click={@shown = generation - 1}>
+      <button class="small" disabled={generation == 0} on.click={open(generation - 1, @kind)}>
         "Older"
       </button>
       <button
         class="small"
-        disabled={generation == play.game.youngest()}
-        on.click={@shown = generation + 1}
+        disabled={generation == @kin.youngest()}
+        on.click={open(generation + 1, @kind)}
       >
         "Younger"
       </button>
@@ -86,22 +104,24 @@ view Sitter(generation: Size) {
 }
 
 view Descent(generation: Size) {
-  live line = tracing.descent(play.game.shop.family, generation, @kind)
-  live origin = play.game.robot(generation).origins.at(@kind)
-  live bend = figure.bend(play.game.shop.family, @origin, @kind)
+  live line = tracing.descent(@kin, generation, @kind)
+  live origin = @kin.robots[generation].origins.at(@kind)
+  live bend = figure.bend(@kin, @origin, @kind)
 
   <p class="maker">
     "Made by "
     match @origin {
       :factory => <FactoryTag/>
-      :built(by, wear) => { <NameTag robot={by}/> ", whose wear was {wear}" }
+      :built(by, wear) => {
+        <NameTag robot={by}/> ", whose wear {if @is_foretold { "would be" } else { "was" }} {wear}"
+      }
     }
   </p>
   <h3>"How it was handed down"</h3>
   <ol class="descent">
     <li><FactoryTag/></li>
     for owner in @line.reversed() key owner {
-      <li><NameTag robot={owner}/> " {signed(play.game.robot(owner).shape.at(@kind))}"</li>
+      <li><NameTag robot={owner}/> " {signed(@kin.robots[owner].shape.at(@kind))}"</li>
     }
   </ol>
   if @bend != 0 {
@@ -140,16 +160,15 @@ fn branches(
   part: Kind,
   open_ids: [Text],
 ) -> List<tree_view.Item> {
-  family = play.game.shop.family
   var items = List<tree_view.Item>()
-  for at, share in tracing.shares(family, generation, part) {
+  for at, share in tracing.shares(@kin, generation, part) {
     var item = tree_view.Item {
       id: "{parent_id}{at}",
       label: "{signed(share.amount)} {describe(share, part)}",
     }
 
     if share.older_part(part) is some((older, older_part)) {
-      item.label += " ({measurement(older_part, family.robots[older].shape.at(older_part))})"
+      item.label += " ({measurement(older_part, @kin.robots[older].shape.at(older_part))})"
       item.is_branch = true
       if open_ids.has(item.id) {
         item.children = branches(item.id, older, older_part, open_ids)

@@ -1,5 +1,5 @@
-import test_tabs { BrowserTab, css, role }
-import ./visit { expect_words_to_fit, game_after, go_on, open_game, windows }
+import test_tabs { BrowserTab, css, open_tab, role, wait }
+import ./visit { expect_words_to_fit, game_after, go_on, open_game, save_after, windows }
 
 with test_tabs
 
@@ -139,4 +139,77 @@ test "a trail of fifty generations can be read all the way back, in any size of 
   (words, box) = (tab.bounding_box(css("{end} .tree-label")), tab.bounding_box(css(".trail")))
   expect box.x <= words.x and words.x + words.width <= box.x + box.width
   expect box.y <= words.y and words.y + words.height <= box.y + box.height
+}
+
+test "a foretold error is traced through foretold and real ancestors alike" {
+  tab = open_game(3)
+  tab.click("Eye by the factory")
+  tab.click("Thistle's record")
+  expect tab.texts(css(".sitter p")) == ["Not built yet"]
+  choose_part(tab, "Work arm")
+  expect tab.texts(css("[aria-selected=true] .part-tab b")) == ["+22%"]
+  expect tab.texts(css(".maker")) == ["Made by Teasel, whose wear would be 3"]
+  expect tab.texts(css(".descent li"))
+    == ["Factory", "Mabel −3", "Parsnip −2", "Fennel 0", "Dot +5", "Teasel +15", "Thistle +22"]
+  tab.click(css("[role=treeitem]", showing: "+15 copied"))
+  expect tab.texts(role(:treeitem)) == [
+    "+15 copied from Teasel's work arm (+15%)",
+    "+5 copied from Dot's work arm (+5%)",
+    "+5 measured with Dot's ruler arm (+11%)",
+    "+8 judged by Dot's eye (−16°)",
+    "−3 from Dot's worn joints",
+    "+10 measured with Teasel's ruler arm (+21%)",
+    "−3 from Teasel's worn joints",
+  ]
+  tab.click("Close")
+  expect tab.is_checked("Eye by the factory")
+}
+
+test "Older leads from foretold robots to real ones, and Younger never leads back" {
+  tab = open_game(3)
+  tab.click("Crank's record")
+  tab.click("Younger")
+  expect tab.texts(css(".sitter h2")) == ["Bramble"] and tab.is_disabled("Younger")
+  for _ in 0..3 { tab.click("Older") }
+  expect tab.texts(css(".sitter h2, .unbuilt")) == ["Teasel", "Not built yet"]
+  tab.click("Older")
+  expect tab.texts(css(".sitter h2, .unbuilt")) == ["Dot"] and tab.is_disabled("Younger")
+  tab.click("Close")
+
+  // In the garden, the look ahead's first robot is a real one.
+  go_on(tab)
+  tab.click("Teasel's record")
+  expect tab.texts(css(".sitter h2, .unbuilt")) == ["Teasel"] and tab.is_disabled("Younger")
+}
+
+test "a foretold robot's record closes when another tab changes the game, and stays closed" {
+  set_time_limit(120s)
+  (name, moves, clicks) = each(
+    ("Teasel", 0, "Build Teasel"),
+    ("Bramble", 0, "Build Teasel"),
+    ("Teasel", 0, "Undo"),
+    ("Thistle", 1, "Next generation"),
+    ("Crank", 3, "Pick the tomato: ask Parsnip"),
+    ("Bramble", 0, "New family, Start over"),
+  )
+  tab = open_game(3)
+  tab.click("Rest Parsnip")
+  for _ in 0..moves { go_on(tab) }
+  other = open_tab("/")
+  tab.click("{name}'s record")
+  expect tab.count(css("dialog[open] .unbuilt")) == 1
+  for target in clicks.split_text(", ") { other.click(target) }
+  expect tab.count(css("dialog[open]")) == 0
+  wait(1s)
+  go_on(other)
+  expect tab.count(css("dialog[open]")) == 0
+}
+
+test "it closes if the line wilts in another tab, while a real robot's record stays open" {
+  tabs = [open_game(5), open_tab("/"), open_tab("/")]
+  for tab in tabs[1..] { tab.click("Crank's record") }
+  tabs[2].click("Older")
+  tabs[0].store(:local, "family", save_after(7, :careless))
+  expect tabs[1].count(css("dialog[open]")) == 0
+  expect tabs[2].texts(css(".sitter h2")) == ["Thistle"]
 }

@@ -67,6 +67,16 @@ test "the workshop draws each ancestor, and the planned child, with its own meas
   }
 }
 
+test "the look ahead and its records draw each foretold robot with its own measurements" {
+  tab = open_game(3)
+  for nth in 1..=4 {
+    expect measure(tab, ".prospect:nth-child({nth})") == line[3 + nth]
+  }
+
+  tab.click("Crank's record")
+  expect measure(tab, ".sitter") == line[6]
+}
+
 test "a chore that an elder took over is drawn with the elder's limbs" {
   tab = open_game(3)
   tab.click("Rest Parsnip")
