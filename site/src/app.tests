@@ -359,8 +359,12 @@ const roomy_windows: List<(Int, Int)> = [
 
 test "from 1024 by 640 up, the verdicts, the summary, the limbs' choices and Build are in sight" {
   set_time_limit(120s)
-  (generations, style, child) =
-    each((30, Style.breeder, "Axle"), (4, Style.careless, "Thistle"), (3, Style.careless, "Teasel"))
+  (generations, style, child) = each(
+    (30, Style.breeder, "Axle"),
+    (4, Style.careless, "Thistle"),
+    (3, Style.careless, "Teasel"),
+    (2, Style.careless, "Dot"),
+  )
   tab = open_game(generations, style)
   expect tab.texts(css(".go-on")) == ["Build {child}"]
   for (width, height) in roomy_windows {

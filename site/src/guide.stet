@@ -24,8 +24,8 @@ fn advice(generation: Int) -> (Text, Text) {
       "Any ancestor on the bench can make a part, but each part adds to its wear. Try resting {founder} now, to build well next time.",
     )
     3 => (
-      "Mind the ruler and the eye",
-      "The child will measure with them, so their errors snowball. A slightly long ruler makes up for worn joints.",
+      "Mind the ruler and eye",
+      "Their errors snowball, though a slightly long ruler makes up for wear. The look ahead scores the chores that four generations would reach, left alone. Each choice shows the score it would give.",
     )
     4 => (
       "Stay inside the ring",
@@ -87,6 +87,15 @@ pub view Help<T: Copy + Equal + Owned>(commands: [shortcuts.Command<T>], on.clos
     </p>
     <p>
       "The garden changes as the years go by, and a perfect robot won't suit it for long. Breed the faults that you need."
+    </p>
+    <h3>"The look ahead"</h3>
+    <p>
+      "Under the board are this child and the next three, as they'd be if you left the family alone: each parent builds every part, nobody rests, and no spare or elder is used. It's exactly what would happen, and it ends early at generation 50 or with the last bloom. Open a robot there to trace its errors. Looking changes nothing."
+    </p>
+    <p>
+      "The "
+      <b>"score"</b>
+      " counts the chores that those robots would reach with their own limbs, out of 12, or fewer from generation 48. An elder's help adds nothing, and a robot that's never born reaches none. Each choice for legs, work arm, ruler arm and eye shows, beside a telescope, the score that your plan would have with that one change. The dots speak only of this child."
     </p>
     <h3 class="wide-only">"Keys"</h3>
     <shortcuts.Sheet class="wide-only" commands={commands}/>

@@ -33,6 +33,15 @@ test "an early tip and the help say what a name tag's color means" {
   expect tab.has_text(css(".help"), "a tag often matches the next robot's body")
 }
 
+test "generation 3's tip and the help explain the look ahead and the scores" {
+  tab = open_game(2)
+  expect tab.has_text(css(".advice"), "The look ahead scores the chores that four generations")
+  expect tab.has_text(css(".advice"), "Each choice shows the score it would give.")
+  tab.click("How to play")
+  expect tab.has_text(css(".help"), "each parent builds every part, nobody rests")
+  expect tab.has_text(css(".help"), "the score that your plan would have with that one change")
+}
+
 test "the keys do what the help says, but not from behind a dialog or the album" {
   tab = open_game()
   tab.press("?")

@@ -207,6 +207,14 @@ test "a choice's score is the one that the summary shows once it's chosen" {
   expect tried >= 8
 }
 
+test "the summary is in sight in the garden too" {
+  tab = open_game(4)
+  go_on(tab)
+  tab.resize(1024, 640)
+  box = tab.bounding_box(css(".summary"))
+  expect box.y >= 0.0 and box.y + box.height <= 640.0 and box.x + box.width <= 1024.0
+}
+
 test "the summary and the scores can be read on a small laptop and on a phone" {
   set_time_limit(120s)
   (width, height) = each((1024, 640), (360, 740))
