@@ -34,6 +34,8 @@
 
 /* A click anywhere on the card opens the record. */
 .likeness button::after { content: ""; position: absolute; inset: 0; }
+.likeness button:focus-visible { outline: none; }
+.prospect:has(:focus-visible) { outline: 3px solid var(--ring); outline-offset: 1px; }
 .prospect:hover { box-shadow: 0 0 0 2px var(--gold); }
 .likeness small { color: var(--ink); font-size: 0.9em; }
 
