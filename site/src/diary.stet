@@ -27,7 +27,7 @@ spec fn replays(diary: Diary) -> Bool { outcome(diary.seed, diary.moves) is not 
 spec fn builds_in(moves: [Move]) -> Int { moves.count(move => move is :build(_)) }
 
 // A claim can't call `Game.play`, which edits its game, so it calls this.
-fn after_move(before: Game, move: Move) -> Game? {
+pub fn after_move(before: Game, move: Move) -> Game? {
   claim (result is not none) == allows(before, move)
   claim if result is some(after) { has_made(before, move, after) }
 
