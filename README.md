@@ -28,18 +28,22 @@ These are proved for every game. The files are in site/src.
 - **A maker has a reason just when one of its choices is refused, and the reason is true.** It's resting, or the plan already takes it to 8 notches, or the plan already uses every spare that's left. That one reason is right for all of its refused choices. The words that the board puts it in are only tested. (workshop.stet)
 - **The move that's asked for is the move that's made.** A build, an elder's help or leaving the garden is recorded whenever the rules allow it, and otherwise nothing changes. The claims give all that each does to the family, its wear, the spares, the chores and the blooms. (game.stet, diary.stet)
 - **A game is lost with its last bloom, and won by leaving the fiftieth garden with one.** Each chore that's left wilts a bloom, and a child who does all three alone opens one, up to six. A generation whose chores were all done never costs a bloom. (game.stet)
+- **The look ahead is exactly what happens.** Its robots, verdicts, blooms and ending are those of the game that you get by building the plan and then leaving the family alone. It has four generations unless that game ends sooner, and it has the real robots just as they are. There's one just when the game is going on and, in the workshop, the plan is allowed. Its score is the number of its verdicts that are within reach, out of 12, 9, 6 or 3. Its first miss is the earliest generation with any other verdict, and a full score never has one. (foresight.stet)
 - **A save always replays.** It's a list of moves, and one that has been decoded is loaded just if the rules allow them all. No list makes a replay panic. Recording a move, Undo and trying again all leave a list that replays, as any method that's added will have to. Undo takes off just the last move, and trying again stops in the workshop of the generation that was asked for. (diary.stet)
 - **No change to the save drops more than its last move, unless you've just said yes to a question.** That covers every button and key, and none of them can save in another way. The question's words are only tested. (app.stet)
 - **A happy accident** is just what's defined below, so a part with any error is never one. The family's count has each such part once. That the album and the ending both show that count is only tested. (family.stet)
 - **No caption is chosen three times in an album, or twice among ten generations in a row,** and building a robot changes no older one's. That each is true of its robot is only tested. So is that a line with a robot's number in it, which is the last resort, never reads the same as another caption. (captions.stet)
 - **Some shape of robot can do all of a generation's chores.** That doesn't say that a family can breed it. (garden.stet)
 
-Apart from the rule about asking, the proofs stop at the page, and no claim covers what a view draws. Most cover only calls that return, and only playing a move and replaying a save are proved never to panic.
+Apart from the rule about asking, the proofs stop at the page, and no claim covers what a view draws. Most cover only calls that return, and only playing a move, replaying a save and looking ahead are proved never to panic.
 
 These are only tested.
 
 - All that the page draws and says. It's proved that a drawing is given the hip, shoulder and arm that the rules use (figure.stet), but not that it draws them. So tests measure sample robots from the SVG on each screen, out to both limits of every part, and follow a drawn arm to see that its hand lands on the work or misses by the stated gap. They also read back each maker's dots, the trace's tree, the records and the register, and see that no words are cut off in five sizes of window. A part's bend is only for looks, and comes from the eyes of the robots that handed it down.
-- That a chore's picture holds the hand and marks each miss, and that the verdicts, the limbs' choices and Build are in sight together, which is tried in eight sizes of window from 1024 by 640 up.
+- That a chore's picture holds the hand and marks each miss, and that the verdicts, the summary, the limbs' choices and Build are in sight together, which is tried in eight sizes of window from 1024 by 640 up.
+- That the summary, the cards and the foretold records show what the look ahead found, and that a choice's score is the one that the summary then shows. Both come from the same function, but it's the page that gives it each plan.
+- That looking ahead leaves the save, the album and the register as they were, and when a foretold record closes.
+- That choosing a maker moves no choice, which is tried in five sizes of window. Its speed was measured once, at 20 to 35 ms for a click in generation 47, and no test repeats that.
 - When the message about an unreadable save shows.
 - That each button and key asks for the right move, and that a key that's held acts just once.
 - That a click changes only the game that its tab was showing. If another tab has played on, the click just brings this one up to date.
@@ -60,11 +64,11 @@ These are only tested.
 
 - It covers the current child and the next three generations, left alone: each parent builds every part, nobody rests, and no spare or elder is used. It ends early at generation 50, or with the last bloom. It's exactly what happens if you go on that way.
 - In the workshop it starts from the planned child. In the garden it starts from the child that was built, and its blooms allow for help that's been given. A finished game has none.
-- Each generation shows its number, name, picture, five errors, three verdicts and the blooms left after its garden.
+- Each generation shows its number, name, picture, five errors, three verdicts and the blooms left after its garden. One that would never be born leaves an empty place.
 - The score counts the chores that these robots would reach with their own limbs, out of 12, or out of 9, 6 and 3 in generations 48, 49 and 50. A generation that would never be born reaches none. A chore that an elder took over is still a miss, but help that keeps the line alive lets later robots be born, and their chores count.
 - The summary gives the score, then the first miss if there is one, and then the loss or the win if the look ahead gets that far.
 - Each enabled choice, other than the body's, shows the score that the summary will have once it's chosen.
-- A foretold robot has a record, which is marked "Not built yet" and closes when the game changes, in any tab. Older leads from it to the real robots, and Younger never leads back.
+- A robot that isn't built is marked "Not built yet". It has a record, which closes when the game changes, in any tab. Older leads from it to the real robots, and Younger never leads back.
 - It's only a look. It saves nothing, and no unbuilt robot is in the album, its charts, the register, the ending or the count of happy accidents.
 
 ## What the page has to show
@@ -79,11 +83,11 @@ These are only tested.
 
 ## The code
 
-The rules are in parts, family, reach, garden, workshop, game, tracing and diary, which have no vars or views. play.stet has the game's state, figure.stet turns measurements into a drawing's proportions, and captions.stet chooses the album's captions. The rest are views and their words. gardener.tests has the players that the tests use.
+The rules are in parts, family, reach, garden, workshop, game, foresight, tracing and diary, which have no vars or views. play.stet has the game's state, figure.stet turns measurements into a drawing's proportions, and captions.stet chooses the album's captions. The rest are views and their words. gardener.tests has the players that the tests use.
 
 It uses Stet's look, tabs, dialogs, tooltips, shortcuts, icons, tree_view and data_table. These parts were left:
 
-- data_table, for the workshop's board, which is five groups of radio buttons and has nothing to sort.
+- data_table, for the workshop's board, which is five groups of radio buttons and has nothing to sort, and for the look ahead, which is at most four pictures in a fixed order.
 - extra/undo, since the saved list of moves is already a history, and one that outlasts a reload.
 - menus, since seeing every maker's result side by side is the point of the board, and a select would hide them.
 - toasts, since each result stays on the screen until the player moves on. The message about an unreadable save is the look's alert, since a toast that stays would float over Build or the choices, and a move can't take a plain toast away.
