@@ -6,8 +6,9 @@ A little gardening robot wears out, so it measures itself and builds a child, us
 - **In the garden,** the child does whichever of three chores it can reach, and you can ask elders to do the rest. A chore that's left wilts one of six blooms, and the line ends with the last. The garden changes every ten generations, so you have to breed the faults that it needs.
 - **The look ahead** shows where the plan leads if the family is then left alone, and scores each choice by it.
 - **The album** shows the family growing stranger, and stars the parts whose errors cancelled. Open a photograph to trace any error back to the factory. The register lists every part's maker.
+- **A link** sends a friend the same founder, names and chores. Copy it from the album or the ending.
 
-The game is saved in the browser after each move, and any move can be undone. There's no Redo. Starting over and trying again from an earlier generation can't be undone, so they ask first. The **?** button has the rules in full.
+The game is saved in the browser after each move, and any move can be undone. There's no Redo. Starting over, trying again from an earlier generation and opening a link to another family can't be undone, so they ask first. The **?** button has the rules in full.
 
     stet run --watch    # serves it at http://127.0.0.1:8080
     stet test           # needs Node 22.15 or later, and Chromium
@@ -70,6 +71,18 @@ These are only tested.
 - Each enabled choice, other than the body's, shows the score that the summary will have once it's chosen.
 - A robot that isn't built is marked "Not built yet". It has a record, which closes when the game changes, in any tab. Older leads from it to the real robots, and Younger never leads back.
 - It's only a look. It saves nothing, and no unbuilt robot is in the album, its charts, the register, the ending or the count of happy accidents.
+
+## A family's link
+
+- The album and both endings show the family's number, as "Family 271828", with no commas or leading zeros.
+- Copy link copies the page's whole address, ending in `?family=271828` and carrying nothing else, and the page says "Link copied." If the browser won't copy, the link is shown instead. Neither message outlasts its family.
+- The number and the link are always those of the family on the screen. Two people who start from the same link and make the same moves get the same robots, chores and ending.
+- Opening a link starts that family in generation 1, and saves it at once. If it's the family that's being played, the game carries on where it was.
+- If another family has any moves, even in a finished game, the page asks before the link replaces it, and Cancel keeps it. The ticket didn't ask for that question, but no game may be lost without one.
+- Once a link has been followed or declined it leaves the address, so a reload keeps whichever family is being played by then.
+- A family's number is written in the digits 0 to 9 alone, and runs from 0 to 999999, with or without leading zeros. For anything else the page opens as it would without the link, and says "That link doesn't name a family." until that's dismissed or a move is made, in any tab. Undo and New family aren't moves.
+- Other things in the address are ignored. If it has `family` twice, the first counts.
+- The number, the button and the messages can be read at 360 by 740, and the buttons reached by keyboard. The help has a sentence on links.
 
 ## What the page has to show
 
