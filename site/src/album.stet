@@ -5,6 +5,7 @@ import ./parts { Kind }
 import ./play
 import ./record
 import ./robot_picture { Portrait }
+import ./sharing { Sharing }
 import ./words
 
 fn happy_accidents(generation: Size) -> List<Kind> {
@@ -20,6 +21,7 @@ pub view Album() {
   live shown = if @is_happy_only { @happy } else { @everyone }
 
   <div class="album">
+    <Sharing/>
     if @everyone.size > 1 { <FlipBook key={@everyone.size}/> }
     <label class="happy-only">
       <input type="checkbox" role="switch" checked={edit @is_happy_only}/>

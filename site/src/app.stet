@@ -15,7 +15,10 @@ import ./play
 import ./record { RecordDialog }
 import ./register { Register }
 import ./scenes { Scenes }
+import ./sharing { BrowserCopier, Copier }
 import ./standing { Standing }
+
+with Copier = BrowserCopier {}
 
 // Nothing brings back what's dropped from the save, so a change that drops more than one move has
 // to be asked about first. The second claim stops any code from saving in another way.

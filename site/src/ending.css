@@ -7,3 +7,7 @@
 .epilogue p { margin: 0; font-family: var(--font-heading); font-size: 1.2rem; font-style: italic; }
 .epilogue .stats { width: min(100%, 50rem); }
 .epilogue .row { justify-content: center; }
+
+/* A message about the link gets a line of its own, so that it doesn't push the button aside. */
+.epilogue :global(.sharing) { justify-content: center; }
+.epilogue :global(.sharing [role="status"]) { flex-basis: 100%; justify-items: center; }

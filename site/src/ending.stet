@@ -4,6 +4,7 @@ import ./garden { Level }
 import ./play
 import ./robot_picture { Robot }
 import ./scenery { Backdrop }
+import ./sharing { Sharing }
 import ./workshop { starting_spares }
 
 // Trouble starts well before it shows, so a retry goes back at least this far, to a chapter's
@@ -59,6 +60,7 @@ pub view Ending(on.open_album) {
         }
         <button on.click={play.start_over()}>"Start a new family"</button>
       </div>
+      <Sharing/>
     </div>
   </section>
 }

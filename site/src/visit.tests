@@ -40,6 +40,13 @@ pub fn go_on(tab: BrowserTab) {
   wait(1s)
 }
 
+// The screen has this family's number, and Copy link gives its link.
+pub fn expect_copied_link(tab: BrowserTab, seed: Int) {
+  expect tab.texts(css(".sharing b")) == ["Family {seed}"]
+  tab.click("Copy link")
+  expect tab.copied() == "https://page.test/?family={seed}" and tab.is_visible("Link copied.")
+}
+
 // The numbers in an attribute, such as a path or a transform.
 pub fn numbers(tab: BrowserTab, selector: Str, attribute: Str) -> List<F64> {
   text = tab.attribute(css(selector), attribute) else panic("{selector} has no {attribute}")
