@@ -1,4 +1,5 @@
 // The game that's being played. It's saved in the browser after every move.
+import router
 import storage
 import widgets/dialog
 import ./captions
@@ -8,6 +9,7 @@ import ./figure { Figure }
 import ./foresight
 import ./game { Move }
 import ./garden { Level, Seed }
+import ./link
 import ./parts { Kind }
 import ./words
 import ./workshop { Maker, Plan }
@@ -148,4 +150,31 @@ pub action start_over() {
   }
 
   save(shown, Diary(any_seed()))
+}
+
+// Starts the family that the address names, unless it's already under way.
+task follow_link {
+  value = router.query("family") else return
+  seed = link.family_in(value) else return
+  shown = copy @saved.value
+
+  // A first visit's family isn't saved yet, so this saves it even if it's the link's.
+  if shown.moves.is_empty() {
+    save(shown, Diary(seed))
+  } else if shown.seed != seed {
+    is_sure = await dialog.confirm(
+      "Start family {seed}?",
+      detail: "Your family {shown.seed} and its album will be gone for good.",
+      accept: "Start over",
+      is_destructive: true,
+    )
+    if is_sure { save(shown, Diary(seed)) }
+  }
+
+  drop_link()
+}
+
+// Takes the link out of the address, or a reload would follow it again.
+fn drop_link() {
+  if Href.on_this_site(link.bare(router.url)) is some(page) { router.replace(page) }
 }
