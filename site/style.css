@@ -34,11 +34,13 @@ dialog { border: 2px solid var(--ink); border-radius: 1rem; background: var(--sh
 .tools { display: flex; }
 .masthead [role="tablist"] { border: 0; }
 
-.lost-save { display: flex; align-items: center; justify-content: space-between; gap: 0.7rem; padding-block: 0.25rem; }
-.lost-save button { flex: none; }
+/* Two warnings share a line where there's room, so that they take no more height than one. */
+.warnings { display: flex; flex-wrap: wrap; gap: 0.4rem 0.7rem; }
+.warnings .alert { display: flex; flex: auto; align-items: center; justify-content: space-between; gap: 0.7rem; padding-block: 0.25rem; }
+.warnings button { flex: none; }
 
-/* In a short window the chores' pictures make room for that message. */
-.lost-save ~ main { --least-scene: 8.5rem; }
+/* In a short window the child's and the chores' pictures make room for a warning. */
+.warnings ~ main { --least-scene: 8.5rem; --warning-height: 3.5rem; }
 
 .play {
   display: grid;

@@ -80,7 +80,7 @@ view Page() {
       </tabs.Tabs>
       <Tools/>
     </header>
-    if play.tells_of_lost_save { <LostSave/> }
+    if play.tells_of_lost_save or play.tells_of_bad_link { <Warnings/> }
     <main>
       <tabs.Panel id="screens">
         match @screen {
@@ -100,10 +100,23 @@ view Page() {
   </div>
 }
 
-view LostSave() {
-  <div class="alert warning lost-save" role="alert">
-    <span>"Your saved family couldn't be read, so a new one has started."</span>
-    <button class="small" on.click={play.dismiss_lost_save()}>"Dismiss"</button>
+view Warnings() {
+  <div class="warnings">
+    if play.tells_of_lost_save {
+      <Warning on.dismiss={play.dismiss_lost_save()}>
+        "Your saved family couldn't be read, so a new one has started."
+      </Warning>
+    }
+    if play.tells_of_bad_link {
+      <Warning on.dismiss={play.dismiss_bad_link()}>"That link doesn't name a family."</Warning>
+    }
+  </div>
+}
+
+view Warning(children: view(), on.dismiss) {
+  <div class="alert warning" role="alert">
+    <span>children()</span>
+    <button class="small" on.click={on.dismiss()}>"Dismiss"</button>
   </div>
 }
 

@@ -336,7 +336,7 @@ fn expect_planning_in_sight(tab: BrowserTab, width: Int, height: Int, makers: In
   boxes =
     tab.bounding_boxes(css(".verdict, .summary, .part-legs .choice, .part-arm .choice, .go-on"))
   expect boxes.size == 3 + 1 + 2 * makers + 1
-  covers = tab.bounding_boxes(css(".scene > svg, .reason, .advice, .masthead, .lost-save"))
+  covers = tab.bounding_boxes(css(".scene > svg, .reason, .advice, .masthead, .warnings"))
   for at, box in boxes {
     expect box.x >= 0.0 and box.x + box.width <= F64(width)
     expect box.y >= 0.0 and box.y + box.height <= F64(height)
@@ -382,4 +382,20 @@ test "they're still in sight on a touch screen, even under the message about a l
   for (width, height) in roomy_windows { expect_planning_in_sight(tab, width, height, 2) }
   tab.store(:local, "family", save_after(30, :breeder))
   for (width, height) in roomy_windows { expect_planning_in_sight(tab, width, height, 6) }
+}
+
+test "they're still in sight under the message about a bad link, alone or beside the other" {
+  set_time_limit(120s)
+  (save, makers, warnings) = each(
+    ("rust", 2, 2),
+    (save_after(2, :careless), 4, 1),
+    (save_after(4, :careless), 6, 1),
+    (save_after(30, :breeder), 6, 1),
+  )
+  tab = open_blank_tab()
+  if each(false, true) { tab.add_touch_screen() }
+  tab.store(:local, "family", save)
+  tab.visit("/?family=rust")
+  expect tab.count(css(".warnings .alert")) == warnings
+  for (width, height) in roomy_windows { expect_planning_in_sight(tab, width, height, makers) }
 }

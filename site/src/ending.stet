@@ -50,7 +50,12 @@ pub view Ending(on.open_album) {
         </div>
       </dl>
       <div class="row">
-        <button class.primary={@is_won} autofocus on.click={on.open_album()}>
+        // Taking the focus would scroll the message about a bad link out of sight.
+        <button
+          class.primary={@is_won}
+          autofocus={not play.tells_of_bad_link}
+          on.click={on.open_album()}
+        >
           "Open the album"
         </button>
         if not @is_won {

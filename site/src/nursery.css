@@ -29,7 +29,7 @@
 
 /* In a short window the child is drawn smaller, which leaves room for the advice above Build. */
 @media (width >= 1000px) {
-  .stand :global(svg) { max-height: max(8rem, 100vh - 31rem); }
+  .stand :global(svg) { max-height: calc(max(8rem, 100vh - 31rem) - var(--warning-height, 0rem)); }
 }
 
 @media (1000px <= width <= 1260px) {

@@ -174,6 +174,25 @@ task follow_link {
   drop_link()
 }
 
+// A bad link stays in the address, where it can be corrected, for as long as its message does.
+pub var tells_of_bad_link = router.query("family") is some(value) and link.family_in(value) is none
+
+pub fn dismiss_bad_link() {
+  @tells_of_bad_link = false
+  drop_link()
+}
+
+// The game may have had moves before the link was opened, and the next may be another tab's.
+task dismiss_at_next_move {
+  run while @tells_of_bad_link
+
+  loop {
+    moves = @saved.value.moves.size
+    await until @saved.value.moves.size != moves
+    if @saved.value.moves.size > moves { return dismiss_bad_link() }
+  }
+}
+
 // Takes the link out of the address, or a reload would follow it again.
 fn drop_link() {
   if Href.on_this_site(link.bare(router.url)) is some(page) { router.replace(page) }
