@@ -97,6 +97,12 @@ pub view Help<T: Copy + Equal + Owned>(commands: [shortcuts.Command<T>], on.clos
       <b>"score"</b>
       " counts the chores that those robots would reach with their own limbs, out of 12, or fewer from generation 48. An elder's help adds nothing, and a robot that's never born reaches none. Each choice for legs, work arm, ruler arm and eye shows, beside a telescope, the score that your plan would have with that one change. The dots speak only of this child."
     </p>
+    <h3>"Links"</h3>
+    <p>
+      "Press "
+      <b>"Copy link"</b>
+      " in the album or at the end of a game, and a friend who opens that link starts from generation 1 with the same founder, names and chores."
+    </p>
     <h3 class="wide-only">"Keys"</h3>
     <shortcuts.Sheet class="wide-only" commands={commands}/>
     <button class="primary" on.click={on.close()}>"Back to the robots"</button>

@@ -42,6 +42,13 @@ test "generation 3's tip and the help explain the look ahead and the scores" {
   expect tab.has_text(css(".help"), "the score that your plan would have with that one change")
 }
 
+test "the help says where to find a link, and what it gives a friend" {
+  tab = open_game()
+  tab.click("How to play")
+  expect tab.has_text(css(".help"), "Press Copy link in the album or at the end of a game")
+  expect tab.has_text(css(".help"), "from generation 1 with the same founder, names and chores")
+}
+
 test "the keys do what the help says, but not from behind a dialog or the album" {
   tab = open_game()
   tab.press("?")
