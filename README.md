@@ -30,13 +30,14 @@ These are proved for every game. The files are in site/src.
 - **The move that's asked for is the move that's made.** A build, an elder's help or leaving the garden is recorded whenever the rules allow it, and otherwise nothing changes. The claims give all that each does to the family, its wear, the spares, the chores and the blooms. (game.stet, diary.stet)
 - **A game is lost with its last bloom, and won by leaving the fiftieth garden with one.** Each chore that's left wilts a bloom, and a child who does all three alone opens one, up to six. A generation whose chores were all done never costs a bloom. (game.stet)
 - **The look ahead is exactly what happens.** Its robots, verdicts, blooms and ending are those of the game that you get by building the plan and then leaving the family alone. It has four generations unless that game ends sooner, and it has the real robots just as they are. There's one just when the game is going on and, in the workshop, the plan is allowed. Its score is the number of its verdicts that are within reach, out of 12, 9, 6 or 3. Its first miss is the earliest generation with any other verdict, and a full score never has one. (foresight.stet)
-- **A save always replays.** It's a list of moves, and one that has been decoded is loaded just if the rules allow them all. No list makes a replay panic. Recording a move, Undo and trying again all leave a list that replays, as any method that's added will have to. Undo takes off just the last move, and trying again stops in the workshop of the generation that was asked for. (diary.stet)
-- **No change to the save drops more than its last move, unless you've just said yes to a question.** That covers every button and key, and none of them can save in another way. The question's words are only tested. (app.stet)
+- **A save always replays.** It's a family's number and a list of moves, and the game depends on nothing else. One that has been decoded is loaded just if the rules allow them all. No list makes a replay panic. Recording a move, Undo and trying again all leave a list that replays, as any method that's added will have to. Undo takes off just the last move, and trying again stops in the workshop of the generation that was asked for. (diary.stet)
+- **No change to the save drops more than its last move, unless you've just said yes to a question.** That covers every button, key and link, and none of them can save in another way. The question's words are only tested. (app.stet)
+- **A link's number names a family just when** it's digits alone and at most 999999, and the family is the one that those digits spell. A family's own link has nothing after the page's address but `?family=` and a number that reads back as that family. Taking the number out of the address, and starting the family, are only tested. (link.stet)
 - **A happy accident** is just what's defined below, so a part with any error is never one. The family's count has each such part once. That the album and the ending both show that count is only tested. (family.stet)
 - **No caption is chosen three times in an album, or twice among ten generations in a row,** and building a robot changes no older one's. That each is true of its robot is only tested. So is that a line with a robot's number in it, which is the last resort, never reads the same as another caption. (captions.stet)
 - **Some shape of robot can do all of a generation's chores.** That doesn't say that a family can breed it. (garden.stet)
 
-Apart from the rule about asking, the proofs stop at the page, and no claim covers what a view draws. Most cover only calls that return, and only playing a move, replaying a save and looking ahead are proved never to panic.
+Apart from the rule about asking, the proofs stop at the page, and no claim covers what a view draws. Most cover only calls that return, and only playing a move, replaying a save, looking ahead and reading a link's number are proved never to panic.
 
 These are only tested.
 
@@ -45,7 +46,8 @@ These are only tested.
 - That the summary, the cards and the foretold records show what the look ahead found, and that a choice's score is the one that the summary then shows. Both come from the same function, but it's the page that gives it each plan.
 - That looking ahead leaves the save, the album and the register as they were, and when a foretold record closes.
 - That choosing a maker moves no choice, which is tried in five sizes of window. Its speed was measured once, at 20 to 35 ms for a click in generation 47, and no test repeats that.
-- When the message about an unreadable save shows.
+- When the messages about an unreadable save and a bad link show.
+- That the number and the link are those of the family on the screen, that a link starts its family or carries it on, and that two browsers which follow one link show the same game. A browser that won't copy is played by a fake.
 - That each button and key asks for the right move, and that a key that's held acts just once.
 - That a click changes only the game that its tab was showing. If another tab has played on, the click just brings this one up to date.
 - Writing a save as JSON, the browser's storage, two tabs at once, and that the page loads a save only through `diary.read`. play.stet also checks at run time that its save replayed, and panics if it didn't.
@@ -57,7 +59,7 @@ These are only tested.
 - The founder is generation 0, so there are fifty children. It's a factory second, whose small flaws depend on the family's random number, as do the names and the places of the chores. Nothing else is random.
 - "Which ancestor" means one of the last five, since otherwise a well-rested founder could build everything for ever.
 - If the last bloom wilts in the fiftieth garden, the game is lost.
-- A plan isn't saved until it's built, and nor is a first visit's family until its first move.
+- A plan isn't saved until it's built, and nor is a first visit's random family until its first move.
 - If the page opens on a save that it can't read, a new family starts, and a message says so until it's dismissed or a move is made, in any tab. The old text is set aside under the key `family.unread` at the next save. A bad save that arrives while a game is open gets no message, since that game goes on.
 - A happy accident is a part that comes out at exactly 0, from faults that pull at least 5 each way. The ending and the album's switch both count those parts. If fewer robots have them, the switch gives that number too.
 
@@ -96,12 +98,12 @@ These are only tested.
 
 ## The code
 
-The rules are in parts, family, reach, garden, workshop, game, foresight, tracing and diary, which have no vars or views. play.stet has the game's state, figure.stet turns measurements into a drawing's proportions, and captions.stet chooses the album's captions. The rest are views and their words. gardener.tests has the players that the tests use.
+The rules are in parts, family, reach, garden, workshop, game, foresight, tracing, diary and link, which have no vars or views. play.stet has the game's state, figure.stet turns measurements into a drawing's proportions, and captions.stet chooses the album's captions. The rest are views and their words. gardener.tests has the players that the tests use.
 
 It uses Stet's look, tabs, dialogs, tooltips, shortcuts, icons, tree_view and data_table. These parts were left:
 
 - data_table, for the workshop's board, which is five groups of radio buttons and has nothing to sort, and for the look ahead, which is at most four pictures in a fixed order.
 - extra/undo, since the saved list of moves is already a history, and one that outlasts a reload.
 - menus, since seeing every maker's result side by side is the point of the board, and a select would hide them.
-- toasts, since each result stays on the screen until the player moves on. The message about an unreadable save is the look's alert, since a toast that stays would float over Build or the choices, and a move can't take a plain toast away.
+- toasts, since each result stays on the screen until the player moves on. The messages about an unreadable save and a bad link are the look's alerts, since a toast that stays would float over Build or the choices, and a move can't take a plain toast away. Nor can a change of family, so "Link copied." is written by its button.
 - zoomable, since every drawing fits its frame.
