@@ -19,25 +19,25 @@ It's written in Stet, whose pages are experimental. It has been tried only in Ch
 
 ## The rules that it keeps
 
-These are proved for every game. The files are in site/src.
+These are proved for every game. The proofs cover the rules, and not the page around them: what it shows, which move a button asks for, and what reaches the browser's storage are only tested. The one exception is the rule about asking first. The files are in site/src.
 
 - **Every error comes from the builder's measurable faults.** A built part's error is the builder's own error in that part, plus half of its ruler's error, plus or minus half of its eye's tilt, minus the wear that it had then. Halves round toward zero, and the sum is trimmed to ±80. A spare has no error. (parts.stet, family.stet, workshop.stet)
 - **Every error can be traced.** Each of the maker's faults that added anything is listed once, with just what it added, and the shares add up to the part's error. A share leads on to the maker's own copy of the part, its ruler or its eye, whichever caused it, and never to a sound part. The maker is always older, and only the founder has flaws from the factory. (tracing.stet)
 - **Each part has exactly one recorded maker.** It's the one in the plan that was built, and no later move changes it. Undo removes the whole robot. (family.stet, workshop.stet, game.stet)
 - **A robot accepts a chore only if its actual limbs reach the work.** The work has to be within the arm's length of the shoulder, whose height is set by the legs, and no nearer than the arm can fold. A miss is measured to the millimeter, rounded up. A child does just the chores that it can reach, which are those that were foretold for its plan, and no chore is done twice. (reach.stet, game.stet)
 - **A plan is refused just when** it uses a robot that's retired, unborn, resting or too worn, or more spares than are left. The spares in the box and in the robots always come to five. The parent can always build the whole child, so you're never without a plan. (workshop.stet, game.stet)
-- **A maker has a reason just when one of its choices is refused, and the reason is true.** It's resting, or the plan already takes it to 8 notches, or the plan already uses every spare that's left. That one reason is right for all of its refused choices. The words that the board puts it in are only tested. (workshop.stet)
-- **The move that's asked for is the move that's made.** A build, an elder's help or leaving the garden is recorded whenever the rules allow it, and otherwise nothing changes. The claims give all that each does to the family, its wear, the spares, the chores and the blooms. (game.stet, diary.stet)
+- **A maker with a refused choice has a true reason, and no other maker has one.** It's resting, or the plan already takes it to 8 notches of wear, or the plan already uses every spare that's left. That one reason is right for all of its refused choices. (workshop.stet)
+- **A move is made just when the rules allow it.** A move is a build, an elder's help or leaving the garden. It changes the family, the wear, the spares, the chores and the blooms just as the rules say, and a refused move changes nothing. (game.stet, diary.stet)
 - **A game is lost with its last bloom, and won by leaving the fiftieth garden with one.** Each chore that's left wilts a bloom, and a child who does all three alone opens one, up to six. A generation whose chores were all done never costs a bloom. (game.stet)
-- **The look ahead is exactly what happens.** Its robots, verdicts, blooms and ending are those of the game that you get by building the plan and then leaving the family alone. It has four generations unless that game ends sooner, and it has the real robots just as they are. There's one just when the game is going on and, in the workshop, the plan is allowed. Its score is the number of its verdicts that are within reach, out of 12, 9, 6 or 3. Its first miss is the earliest generation with any other verdict, and a full score never has one. (foresight.stet)
-- **A save always replays.** It's a family's number and a list of moves, and the game depends on nothing else. One that has been decoded is loaded just if the rules allow them all. No list makes a replay panic. Recording a move, Undo and trying again all leave a list that replays, as any method that's added will have to. Undo takes off just the last move, and trying again stops in the workshop of the generation that was asked for. (diary.stet)
-- **No change to the save drops more than its last move, unless you've just said yes to a question.** That covers every button, key and link, and none of them can save in another way. The question's words are only tested. (app.stet)
-- **A link's number names a family just when** it's digits alone and at most 999999, and the family is the one that those digits spell. A family's own link has nothing after the page's address but `?family=` and a number that reads back as that family. Taking the number out of the address, and starting the family, are only tested. (link.stet)
-- **A happy accident** is just what's defined below, so a part with any error is never one. The family's count has each such part once. That the album and the ending both show that count is only tested. (family.stet)
-- **No caption is chosen three times in an album, or twice among ten generations in a row,** and building a robot changes no older one's. That each is true of its robot is only tested. So is that a line with a robot's number in it, which is the last resort, never reads the same as another caption. (captions.stet)
+- **The look ahead is exactly what happens** if you build the plan and then leave the family alone: the same robots, verdicts, blooms and ending. It covers four generations, unless the game would end sooner, and it changes no real robot. Every allowed plan and every garden has one, and a finished game has none. Its score counts the chores within reach, and its first miss is the earliest generation with one that isn't. A full score has no miss. (foresight.stet)
+- **A family's number and its moves always give back the same game.** They're all that a save holds, and a save is accepted just when the rules allow all of its moves. Playing, Undo and trying again always leave such a list. Undo takes off just the last move, and trying again stops in the workshop of the generation that was asked for. That the list is written out and read back unchanged is only tested. (diary.stet)
+- **The page asks first before it drops more than your last move.** That's proved of every button, key and link, for the game that the tab is showing. That a tab never overwrites newer play from another tab is only tested, and so are the question's words. Undo never asks, so pressing it again and again can still empty a game. (app.stet)
+- **A link's number names a family just when** it's digits alone and at most 999999, and the family is the one that those digits spell. A family's own link has nothing after the page's address but `?family=` and a number that reads back as that family. Finding the number in the address, starting the family and clearing the address afterward are only tested. (link.stet)
+- **A happy accident is a part that comes out at exactly 0,** from faults that pull at least 5 each way. Every such part counts, just once, and no other does. (family.stet)
+- **No caption is chosen three times in an album, or twice among ten generations in a row,** and building a robot changes no older one's. That each is true of its robot is only tested. A robot that runs out of captions gets a line with its own number, and it's only tested that such a line never repeats another. (captions.stet)
 - **Some shape of robot can do all of a generation's chores.** That doesn't say that a family can breed it. (garden.stet)
 
-Apart from the rule about asking, the proofs stop at the page, and no claim covers what a view draws. Most cover only calls that return, and only playing a move, replaying a save, looking ahead and reading a link's number are proved never to panic.
+Playing a move, replaying a save, looking ahead and reading a link's number are also proved never to crash. The rest of the code isn't.
 
 These are only tested.
 
