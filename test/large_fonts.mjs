@@ -3,7 +3,7 @@
 import assert from "node:assert/strict"
 import { test } from "node:test"
 import { withTab } from "./support/browser.mjs"
-import { choicesOutOfSight, flawsIn } from "./support/reading.mjs"
+import { choicesOutOfSight, flawsIn, textSizesIn } from "./support/reading.mjs"
 import { leftAlone, won } from "./support/saves.mjs"
 
 async function setUp(tab, font, width, height) {
@@ -12,8 +12,10 @@ async function setUp(tab, font, width, height) {
   assert.equal(await tab.run(() => getComputedStyle(document.documentElement).fontSize), `${font}px`)
 }
 
-async function expectReadable(tab, where) {
-  const flaws = await tab.run(flawsIn, ".board")
+const workshop = ".masthead, .about, .advice, figcaption, .board, .look-ahead"
+
+async function expectReadable(tab, where, selector = workshop) {
+  const flaws = await tab.run(flawsIn, selector)
   assert.ok(flaws.length === 0, `${where}: ${flaws.length} flaws, such as ${flaws.slice(0, 3).join("; ")}`)
 }
 
@@ -59,4 +61,59 @@ test("at 16 px, that window has the verdicts, the summary, the limbs' choices an
       .length
   })
   assert.equal(inSight, 3 + 1 + 12 + 1)
+}))
+
+// Family 16871 has the three widest names on its bench, and family 271828 ends with stars and with
+// errors that are trimmed. The won game has two-figure scores, and elders who can't reach.
+const boards = {
+  "the widest workshop": leftAlone(16871, 10),
+  "the widest garden": leftAlone(16871, 11),
+  "a workshop with stars": leftAlone(271828, 12),
+  "a late workshop": won(47),
+  "a late garden": won(47, { isBuilt: true }),
+}
+
+for (const [board, save] of Object.entries(boards)) {
+  test(`${board} can be read with any font from 16 to 24 px, from 700 wide up`, () => withTab({}, async tab => {
+    await tab.open(save)
+    assert.equal((await tab.texts(".board .ancestor")).length, 6)
+    for (let font = 16; font <= 24; font++) {
+      await setUp(tab, font, 700, 800)
+      for (const width of await tab.widthsToTry(700, 12 * font)) {
+        await tab.resize(width, 800)
+        await expectReadable(tab, `${font} px, ${width} wide`)
+      }
+    }
+  }))
+}
+
+test("in any one window, every word grows in step with the font", () => withTab({}, async tab => {
+  for (const save of [won(47), won(47, { isBuilt: true })]) {
+    await tab.open(save)
+    for (const width of [700, 830, 1024, 1280, 1600]) {
+      await setUp(tab, 16, width, 800)
+      const usual = await tab.run(textSizesIn, "main")
+      for (const font of [17, 20, 24]) {
+        await setUp(tab, font, width, 800)
+        assert.deepEqual(await tab.run(textSizesIn, "main"), usual, `${font} px, ${width} wide`)
+      }
+    }
+  }
+}))
+
+test("with a large font, no other screen scrolls sideways", () => withTab({}, async tab => {
+  for (const button of ["Album", "Register", "How to play", "Ohm's record"]) {
+    await tab.open(won(20))
+    await tab.click(button)
+    for (const font of [20, 24]) {
+      await setUp(tab, font, 700, 800)
+      for (const width of await tab.widthsToTry(700, 12 * font)) {
+        await tab.resize(width, 800)
+        const tooWide = await tab.run(() => [...document.querySelectorAll("html, dialog, .flip-book, [role=tablist]")]
+          .filter(it => it.scrollWidth > it.clientWidth)
+          .map(it => `${it.localName}.${it.className}`))
+        assert.deepEqual(tooWide, [], `${button} at ${font} px, ${width} wide: ${tooWide}`)
+      }
+    }
+  }
 }))

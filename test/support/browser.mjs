@@ -92,6 +92,21 @@ class Tab {
     return this.send("Page.setFontSizes", { fontSizes: { standard: size } })
   }
 
+  // Widths from `least` up: one in every `step`, and those on each side of a change of layout, where
+  // things are at their tightest. The page grows no wider than 88rem.
+  widthsToTry(least, step) {
+    return this.run((least, step) => {
+      const font = parseFloat(getComputedStyle(document.documentElement).fontSize)
+      const most = 90 * font
+      const conditions = [...document.styleSheets[0].cssRules].map(rule => rule.media?.mediaText).join()
+      const edges = [...conditions.matchAll(/([\d.]+)(px|em)/g)]
+        .map(([, size, unit]) => Math.floor(size * (unit === "px" ? 1 : font)))
+      const widths = new Set(edges.flatMap(edge => [edge - 1, edge, edge + 1]))
+      for (let width = least; width <= most; width += step) widths.add(width)
+      return [...widths].filter(width => width >= least).sort((a, b) => a - b)
+    }, least, step)
+  }
+
   // Presses the control that has this label or these words, and scrolls nothing.
   click(label) {
     return this.run(async label => {

@@ -1,4 +1,4 @@
-// What would stop a player from reading part of the page. Both functions run in the page.
+// What would stop a player from reading part of the page. These functions run in the page.
 
 // A line for each word, icon, dot or notch that's printed over another or spills out of a box that
 // it belongs in, for each two boxes that overlap, and for a page that scrolls sideways.
@@ -92,4 +92,12 @@ export function choicesOutOfSight() {
 
   scrollTo(0, 0)
   return unseen.map(choice => choice.querySelector("input").ariaLabel)
+}
+
+// The size of each piece of text, as a multiple of the browser's font.
+export function textSizesIn(selector) {
+  const size = element => parseFloat(getComputedStyle(element).fontSize)
+  return [...document.querySelectorAll(`:is(${selector}) *`)]
+    .filter(element => [...element.childNodes].some(child => child instanceof Text && child.data))
+    .map(element => `${element.textContent}: ${(size(element) / size(document.documentElement)).toFixed(4)}`)
 }
