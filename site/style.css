@@ -65,24 +65,34 @@ dialog { border: 2px solid var(--ink); border-radius: 1rem; background: var(--sh
 .board-label h2 { margin-bottom: 0.3rem; font-size: 1.2rem; line-height: 1.15; }
 .board-label small { color: var(--faint-ink); font-size: 0.75rem; }
 
-/* From 1024 by 640 up, the verdicts, the limbs' choices and Build all fit in the window at once. */
-@media (1000px <= width <= 1260px) {
+/* In every style sheet, a layout changes at a width in em, so that a larger font gets the layout of
+   a narrower window. A font-size changes at a width in px, so that a larger font never picks a
+   smaller one. */
+
+/* At 16 px, from 1024 by 640 up, the verdicts, the limbs' choices and Build all fit in the window. */
+@media (62.5em <= width <= 78.75em) {
   .masthead { column-gap: 1rem; }
-  .masthead h1 { font-size: 1.25rem; }
   .play { grid-template-columns: 14rem minmax(0, 1fr); }
   .board-row { grid-template-columns: 9rem repeat(var(--makers), minmax(0, 1fr)) 9.5rem; }
 }
 
-@media (width < 1000px) {
+@media (width < 62.5em) {
   .tools { margin-inline-start: auto; }
   .play { grid-template: "nursery" "scenes" "board" / minmax(0, 1fr); }
 }
 
-@media (max-width: 820px) {
+@media (max-width: 51.25em) {
   .page { padding-inline: 0.5rem; }
-  .masthead h1 { font-size: clamp(1.2rem, 6vw, 1.6rem); }
   .board { padding-inline: 0.5rem; }
   .board-row { grid-template-columns: repeat(var(--makers), minmax(0, 1fr)); gap: 3px; }
   .board-label, .board-end { grid-column: 1 / -1; }
   .board-label { display: flex; flex-wrap: wrap; align-items: baseline; gap: 0 0.5rem; }
+}
+
+@media (1000px <= width <= 1260px) {
+  .masthead h1 { font-size: 1.25rem; }
+}
+
+@media (max-width: 820px) {
+  .masthead h1 { font-size: clamp(1.2rem, 6vw, 1.6rem); }
 }

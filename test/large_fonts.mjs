@@ -1,7 +1,7 @@
 #!/usr/bin/env node
 // The boards can be read with a large font set in the browser.
 import assert from "node:assert/strict"
-import { test } from "node:test"
+import { describe, test } from "node:test"
 import { withTab } from "./support/browser.mjs"
 import { choicesOutOfSight, flawsIn, textSizesIn } from "./support/reading.mjs"
 import { leftAlone, won } from "./support/saves.mjs"
@@ -73,19 +73,21 @@ const boards = {
   "a late garden": won(47, { isBuilt: true }),
 }
 
-for (const [board, save] of Object.entries(boards)) {
-  test(`${board} can be read with any font from 16 to 24 px, from 700 wide up`, () => withTab({}, async tab => {
-    await tab.open(save)
-    assert.equal((await tab.texts(".board .ancestor")).length, 6)
-    for (let font = 16; font <= 24; font++) {
-      await setUp(tab, font, 700, 800)
-      for (const width of await tab.widthsToTry(700, 12 * font)) {
-        await tab.resize(width, 800)
-        await expectReadable(tab, `${font} px, ${width} wide`)
+describe("with any font from 16 to 24 px, from 700 wide up, a player can read", { concurrency: 3 }, () => {
+  for (const [board, save] of Object.entries(boards)) {
+    test(board, () => withTab({}, async tab => {
+      await tab.open(save)
+      assert.equal((await tab.texts(".board .ancestor")).length, 6)
+      for (let font = 16; font <= 24; font++) {
+        await setUp(tab, font, 700, 800)
+        for (const width of await tab.widthsToTry(700, 12 * font)) {
+          await tab.resize(width, 800)
+          await expectReadable(tab, `${font} px, ${width} wide`)
+        }
       }
-    }
-  }))
-}
+    }))
+  }
+})
 
 test("in any one window, every word grows in step with the font", () => withTab({}, async tab => {
   for (const save of [won(47), won(47, { isBuilt: true })]) {

@@ -6,12 +6,15 @@
 .sitting:hover { background: #fdf0c8; }
 .ancestor small { color: var(--faint-ink); font-size: 0.75rem; text-align: center; }
 
+/* In a narrow column a tag gives up its padding, to leave room for the widest name. */
+.ancestor :global(.name-tag) { padding-inline: clamp(0em, 50% - 2.25em, 0.5em); }
+
 .faults { display: flex; justify-content: center; gap: 0 0.25rem; letter-spacing: -0.02em; }
 .faults span { display: inline-flex; align-items: center; gap: 1px; }
 .faults :global(svg) { width: 0.7rem; height: 0.7rem; }
 
 .wear { display: flex; gap: 1px; width: min(85%, 4.6rem); }
-.wear i { flex: 1; height: 8px; border-radius: 2px; background: var(--rule); }
+.wear i { flex: 1; height: 0.5rem; border-radius: 2px; background: var(--rule); }
 .wear .worn { background: var(--rust); }
 .wear .coming { background: repeating-linear-gradient(45deg, #dd8a5c 0 2px, #f7dcc3 2px 4px); }
 .wear .going { background: #8fc4e0; }
@@ -23,17 +26,23 @@
 .crate { fill: #dcb47c; stroke: var(--ink); stroke-width: 1.5; stroke-linejoin: round; }
 .cog { fill: #d5dade; stroke: #7d868e; stroke-width: 5; stroke-dasharray: 4 3.85; paint-order: stroke; }
 
-@media (max-width: 1260px) {
-  .ancestor { font-size: 0.76rem; }
+@media (max-width: 78.75em) {
   .faults { flex-direction: column; }
 }
 
-@media (width >= 1000px) and (max-height: 700px) {
+@media (width >= 62.5em) and (max-height: 43.75em) {
   .sitting, .spares svg { width: min(100%, 3.4rem); }
+}
+
+@media (max-width: 40em) {
+  .rest { padding: 0 0.3rem; }
+}
+
+@media (max-width: 1260px) {
+  .ancestor { font-size: 0.76rem; }
 }
 
 @media (max-width: 640px) {
   .ancestor { font-size: 0.66rem; }
   .ancestor small, .rest { font-size: 0.66rem; }
-  .rest { padding: 0 0.3rem; }
 }

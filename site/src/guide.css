@@ -7,6 +7,10 @@
 .help p, .help ul { margin: 0.4rem 0 0; }
 .help > button { margin-top: 1rem; }
 
+@media (max-width: 78.75em) {
+  .advice { grid-column: 1 / -1; }
+}
+
 @media (max-width: 1260px) {
-  .advice { grid-column: 1 / -1; font-size: 0.82rem; }
+  .advice { font-size: 0.82rem; }
 }

@@ -56,17 +56,21 @@
 .never-born { display: grid; place-content: center; margin: 0; border: 2px dashed var(--rule); border-radius: 0.7rem; color: var(--faint-ink); font-size: 0.85rem; }
 
 /* Build floats over the foot of a narrow window. */
-@media (width < 1000px) {
+@media (width < 62.5em) {
   .look-ahead { margin-bottom: 4rem; scroll-margin-bottom: 4.5rem; }
 }
 
-@media (max-width: 820px) {
+@media (max-width: 51.25em) {
   .summary { grid-template-columns: 1fr auto; align-content: center; align-items: center; gap: 0.5rem; min-height: 5em; padding-block: 0; }
   .look-ahead { padding-inline: 0.5rem; }
   .prospects { grid-template-columns: repeat(2, minmax(0, 1fr)); gap: 0.3rem; }
 }
 
-@media (max-width: 640px) {
-  .prospect { column-gap: 0.25rem; padding-inline: 0.25rem; font-size: 0.7rem; }
+@media (max-width: 40em) {
+  .prospect { column-gap: 0.25rem; padding-inline: 0.25rem; }
   .prospect header { display: grid; justify-content: start; }
+}
+
+@media (max-width: 640px) {
+  .prospect { font-size: 0.7rem; }
 }

@@ -24,7 +24,7 @@
 .reason { display: grid; align-items: center; min-height: 2.2em; margin: auto 0 0; color: var(--rust); font-size: 0.72rem; line-height: 1.1; text-align: center; }
 
 .dots { display: flex; gap: 2px; }
-.dots i { width: 7px; height: 7px; border: 1px solid currentColor; border-radius: 50%; }
+.dots i { width: 0.4375rem; height: 0.4375rem; border: 1px solid currentColor; border-radius: 50%; }
 .dots .reached { background: currentColor; }
 
 .score-tag { display: inline-flex; align-items: center; justify-content: center; gap: 2px; padding: 0 0.25rem; border-radius: 0.3rem; background: #33291f1c; color: var(--ink); font-size: 0.7rem; font-weight: 400; line-height: 0.9rem; }
@@ -43,21 +43,35 @@
 .breakdown dd { margin: 0; font-size: 0.85rem; }
 .spare { margin: 0; color: var(--faint-ink); font-size: 0.8rem; text-align: center; }
 
-@media (max-width: 1260px) {
+@media (max-width: 78.75em) {
   .choice { flex-direction: column; gap: 1px; }
   .part:is(.part-legs, .part-arm) .choice { height: 2.9rem; }
-  .reason { font-size: 0.7rem; }
 }
 
-@media (max-width: 640px) {
-  .choice { height: 2.75rem; font-size: 0.82rem; }
-  .reason { min-height: 3.3em; font-size: 0.66rem; }
-}
+@media (max-width: 51.25em) {
+  /* The row's label is just above its choices. */
+  .sparkle { top: -0.3rem; }
 
-@media (max-width: 820px) {
   .breakdown, .spare { height: 0.9rem; line-height: 0.9rem; }
   .breakdown { justify-content: end; gap: 0.7rem; }
   .breakdown div { display: flex; flex: none; align-items: baseline; gap: 0.25rem; }
-  .breakdown dd { font-size: 0.75rem; }
   .spare { text-align: end; }
+}
+
+@media (max-width: 40em) {
+  .choice { height: 2.75rem; }
+  .reason { min-height: 3.3em; }
+}
+
+@media (max-width: 1260px) {
+  .reason { font-size: 0.7rem; }
+}
+
+@media (max-width: 820px) {
+  .breakdown dd { font-size: 0.75rem; }
+}
+
+@media (max-width: 640px) {
+  .choice { font-size: 0.82rem; }
+  .reason { font-size: 0.66rem; }
 }

@@ -36,20 +36,25 @@ figcaption { display: grid; align-content: start; margin: 0; padding: 0.3rem 0.7
 @keyframes reach-out { from { transform: rotate(80deg); } }
 @keyframes burst { from { scale: 0.3; opacity: 0; } }
 
-@media (width < 1000px) {
+@media (width < 62.5em) {
   .scenes { gap: 0.3rem; }
   .scene > svg { height: auto; max-height: 13rem; aspect-ratio: 1.1; }
 }
 
 /* The scenes stay in sight while the choices scroll under them. */
-@media (width < 1000px) and (min-height: 640px) {
+@media (width < 62.5em) and (min-height: 40em) {
   .scenes { position: sticky; top: 0; z-index: 2; margin-block: -0.3rem; padding-block: 0.3rem; background: var(--paper); }
 }
 
-@media (max-width: 640px) {
+@media (max-width: 40em) {
   .scene { border-radius: 0.7rem; }
-  figcaption { padding: 0.2rem 0.3rem; font-size: 0.66rem; }
+  figcaption { padding: 0.2rem 0.3rem; }
 
   /* A miss may take two lines, which mustn't push the choices down. */
-  .verdict { min-height: 2.5em; font-size: 0.68rem; }
+  .verdict { min-height: 2.5em; }
+}
+
+@media (max-width: 640px) {
+  figcaption { font-size: 0.66rem; }
+  .verdict { font-size: 0.68rem; }
 }

@@ -80,8 +80,9 @@ export function flawsIn(selector) {
 export function choicesOutOfSight() {
   const isInSight = choice => {
     const { left, right, top, bottom } = choice.getBoundingClientRect()
-    const corners = [left + 8, right - 8].flatMap(x => [[x, top + 1], [x, bottom - 1]])
-    return corners.every(([x, y]) => choice.contains(document.elementFromPoint(x, y)))
+    const [middle, center] = [(top + bottom) / 2, (left + right) / 2]
+    const edges = [[center, top + 1], [center, bottom - 1], [left + 1, middle], [right - 1, middle]]
+    return edges.every(([x, y]) => choice.contains(document.elementFromPoint(x, y)))
   }
 
   let unseen = [...document.querySelectorAll(".choice")]
