@@ -45,6 +45,7 @@ These are only tested.
 - All that the page draws and says. It's proved that a drawing is given the hip, shoulder and arm that the rules use (figure.stet), but not that it draws them. So tests measure sample robots from the SVG on each screen, out to both limits of every part, and follow a drawn arm to see that its hand lands on the work or misses by the stated gap. They also read back each maker's dots, the trace's tree, the records and the register, and see that no words are cut off in five sizes of window. A part's bend is only for looks, and comes from the eyes of the robots that handed it down.
 - That a chore's picture holds the hand and marks each miss, and that the verdicts, the summary, the limbs' choices and Build are in sight together, which is tried in eight sizes of window from 1024 by 640 up.
 - That the boards can be read with a large font. Five boards are measured at each whole size from 16 to 24 px, on both sides of each change of layout and at widths in between.
+- That the board says the same in high contrast. Its dots, notches, choices and focus are read back from pictures, in Chromium's two emulated themes.
 - That the summary, the cards and the foretold records show what the look ahead found, and that a choice's score is the one that the summary then shows. Both come from the same function, but it's the page that gives it each plan.
 - That looking ahead leaves the save, the album and the register as they were, and when a foretold record closes.
 - That choosing a maker moves no choice, which is tried in five sizes of window. Its speed was measured once, at 20 to 35 ms for a click in generation 47, and no test repeats that.
@@ -94,6 +95,7 @@ These are only tested.
 - A resting robot's button reads "Wake".
 - With the browser's font at any size from 16 to 24 px, in a window at least 700 wide, nothing on the workshop's or the garden's board overlaps or is cut off. The words grow in step with the font. The page may scroll down, but not sideways. A larger font gets the layout of a narrower window, where Build floats over the window's foot.
 - At 16 px, in a window of 1024 by 640 or more, the three verdicts, the look ahead's summary, the choices for legs and work arm, and Build are in sight together, and none covers another. That isn't promised with a larger font.
+- In high contrast (forced colors), light or dark, a dot is filled just when its chore is reached. A meter's notch is solid if it's worn, striped if the plan would wear it, struck through if a rest would mend it, and otherwise hollow. The chosen maker is filled with the theme's highlight, and the focus is a ring outside it. Name tags and stars keep their colors.
 - All of the look ahead can be read at 360 by 740, and reached by keyboard. Choosing a maker feels instant, and moves no choice. The help and generation 3's tip explain the look ahead and the scores.
 - A chore's picture shows the hand, just where the measurements put it. Every miss is marked at the work with a red loop and a cross, however small it is.
 - A name tag has the color of the parts that its robot makes. The help and generation 5's tip say so.

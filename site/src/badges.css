@@ -5,4 +5,7 @@
   color: var(--ink);
   font-weight: 700;
   white-space: nowrap;
+
+  /* Its color says which parts its robot made. */
+  forced-color-adjust: none;
 }

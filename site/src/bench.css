@@ -46,3 +46,12 @@
   .ancestor { font-size: 0.66rem; }
   .ancestor small, .rest { font-size: 0.66rem; }
 }
+
+/* With forced colors a notch is told by its pattern: hollow, solid, striped or struck through. */
+@media (forced-colors: active) {
+  .wear { forced-color-adjust: none; }
+  .wear i { border: 1px solid CanvasText; border-radius: 0; background: Canvas; }
+  .wear .worn { background: CanvasText; }
+  .wear .coming { background: repeating-linear-gradient(45deg, CanvasText 0 0.125rem, Canvas 0 0.25rem); }
+  .wear .going { background: linear-gradient(Canvas 33%, CanvasText 0 67%, Canvas 0); }
+}

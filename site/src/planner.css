@@ -75,3 +75,14 @@
   .choice { font-size: 0.82rem; }
   .reason { font-size: 0.66rem; }
 }
+
+/* Forced colors drop every background that isn't a system color. The chosen maker is filled in, and
+   the focus is a ring outside it. */
+@media (forced-colors: active) {
+  .dots .reached { background: CanvasText; }
+  .choice:has(:checked) { forced-color-adjust: none; border-color: CanvasText; background: Highlight; color: HighlightText; }
+  .choice:has(:checked) .reached { background: currentColor; }
+  .choice:has(:checked) .score { background: none; color: inherit; }
+  .choice:has(:focus-visible) { outline-color: CanvasText; }
+  .sparkle { forced-color-adjust: none; }
+}

@@ -38,7 +38,7 @@ async function readBoard(png) {
   function readNotch(notch) {
     const rows = ink(notch, paper)
     if (!rows.flat().includes(true)) return "?"
-    const inside = rows.slice(2, -2).map(row => row.slice(2, -2))
+    const inside = rows.slice(1, -1).map(row => row.slice(1, -1))
     if (!inside.flat().includes(false)) return "#"
     if (!inside.flat().includes(true)) return "."
     return inside.every(row => new Set(row).size === 1) ? "-" : "+"
@@ -48,10 +48,12 @@ async function readBoard(png) {
     const box = choice.getBoundingClientRect()
     const ground = colorAt(box.left + 4, box.top + 12)
     const words = [...choice.querySelectorAll(".error, .score")]
+    const [middle, center] = [box.top + box.height / 2, box.left + box.width / 2]
+    const around = [[center, box.top - 2], [center, box.bottom + 2], [box.left - 2, middle], [box.right + 2, middle]]
     return {
       dots: [...choice.querySelectorAll(".dots i")].map(dot => readDot(dot, ground)).join(""),
       standsOut: contrast(ground, paper) >= 3,
-      isRinged: contrast(colorAt(box.left + box.width / 2, box.bottom + 2), paper) >= 3,
+      isRinged: around.every(([x, y]) => contrast(colorAt(x, y), paper) >= 3),
       isLegible: words.every(it => ink(it, ground, 4.5).flat().includes(true)),
     }
   }
