@@ -232,6 +232,36 @@ test "the message about a bad link outlasts all that isn't a move, and a move in
   expect not tab.is_visible(bad_link)
 }
 
+// A test's address has to start with one slash, so this adds a dot, which the browser takes out.
+fn with_slashes(path: Str) -> Text { "/.{path}" }
+
+test "after a link with extra slashes, a reload keeps a new family" {
+  tab = open_tab(with_slashes(each("//?family=7", "///?family=7")))
+  tab.click("Album")
+  expect tab.is_visible("Family 7") and tab.address() == "/"
+  tab.click("New family")
+  drawn = tab.texts(css(".sharing b"))
+  tab.reload()
+  tab.click("Album")
+  expect drawn != ["Family 7"] and tab.texts(css(".sharing b")) == drawn
+}
+
+test "a link with a doubled slash stays declined, and a bad one's message stays dismissed" {
+  tab = open_game(3)
+  tab.visit(with_slashes("//?family=7"))
+  expect tab.is_visible("Start family 7?")
+  tab.click("Cancel")
+  tab.reload()
+  expect not tab.is_visible("Start family 7?") and tab.is_visible("Generation 4 of 50")
+  expect saved_text(tab) == save_after(3, :careless)
+
+  tab.visit(with_slashes("//?family=x"))
+  expect tab.is_visible(bad_link)
+  tab.click("Dismiss")
+  tab.reload()
+  expect not tab.is_visible(bad_link)
+}
+
 test "both messages can be read on a phone, and each is dismissed by keyboard" {
   tab = open_save("rust")
   tab.resize(360, 740)
