@@ -19,6 +19,22 @@ pub fn bare(address: Str) -> Str {
   address.cut('#').0.cut('?').0
 }
 
+// Where the page is on its site, without its link.
+pub fn page_at(address: Str) -> Href? {
+  spec path = bare(address)
+  spec is_from_a_browser = path.starts_with("/")
+    and every byte in path.bytes { byte > ' ' and byte != '\\' }
+
+  // No link is ever stuck in the address, and the path loses nothing but extra slashes.
+  claim if is_from_a_browser {
+    result is some(page)
+      and path.ends_with(page)
+      and every at in 0..path.size - page.size { path[at] == '/' }
+  }
+
+  Href.on_this_site(bare(address))
+}
+
 pub fn to_family(seed: Seed, address: Str) -> Text { "{bare(address)}?family={seed}" }
 
 // A friend is never sent to another family, and gets nothing else from the sender's address.

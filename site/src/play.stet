@@ -195,5 +195,5 @@ task dismiss_at_next_move {
 
 // Takes the link out of the address, or a reload would follow it again.
 fn drop_link() {
-  if Href.on_this_site(link.bare(router.url)) is some(page) { router.replace(page) }
+  if link.page_at(router.url) is some(page) { router.replace(page) }
 }

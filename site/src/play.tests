@@ -1,4 +1,4 @@
-import test_tabs { BrowserTab, css, open_tab }
+import test_tabs { BrowserTab, css, open_tab, wait }
 import ./gardener { Style }
 import ./visit { expect_copied_link, expect_words_to_fit, go_on, open_game, open_save, save_after }
 
@@ -260,6 +260,41 @@ test "a link with a doubled slash stays declined, and a bad one's message stays 
   tab.click("Dismiss")
   tab.reload()
   expect not tab.is_visible(bad_link)
+}
+
+// The screen, which includes the address, and the save, once a link is answered and after a reload.
+fn story_of(address: Str, generations: Int, answer: Str?) -> List<(Text, Text?)> {
+  tab = open_game(generations)
+  tab.visit(address)
+  if answer is some(button) {
+    expect tab.address().contains("family=")
+    tab.click(button)
+    wait(1s)
+  }
+
+  expect not tab.address().contains("family=")
+  answered = (tab.screen(), saved_text(tab))
+  tab.reload()
+  reloaded = (tab.screen(), saved_text(tab))
+  tab.close()
+  [answered, reloaded]
+}
+
+test "however many slashes its path starts with, a link does just what it does with one" {
+  set_time_limit(120s)
+  path = each("/", "/index.html", "/example.com/robots//")
+  (query, generations, answer) = each(
+    ("?family=7#top", 0, none),
+    ("?family=0", 3, none),
+    ("?family=7", 3, some("Cancel")),
+    ("?from=mail&family=7", 3, some("Start over")),
+    ("?family=x", 3, some("Dismiss")),
+    ("?family=x", 0, some("Build Parsnip")),
+  )
+  usual = story_of("{path}{query}", generations, answer)
+  for extra in ["/", "///"] {
+    expect story_of(with_slashes("{extra}{path}{query}"), generations, answer) == usual
+  }
 }
 
 test "both messages can be read on a phone, and each is dismissed by keyboard" {

@@ -40,7 +40,7 @@ test "a game that was won before there were links has one too" {
 
 test "the link carries nothing else from the address" {
   tab = open_game()
-  tab.visit("/?from=mail#top")
+  tab.visit(each("/?from=mail#top", "/.//", "/.///?family=x"))
   tab.click("Album")
   expect_copied_link(tab, 0)
 }
