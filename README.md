@@ -33,7 +33,7 @@ These are proved for every game. The proofs cover the rules, and not the page ar
 - **The look ahead is exactly what happens** if you build the plan and then leave the family alone: the same robots, verdicts, blooms and ending. It covers four generations, unless the game would end sooner, and it changes no real robot. Every allowed plan and every garden has one, and a finished game has none. Its score counts the chores within reach, and its first miss is the earliest generation with one that isn't. A full score has no miss. (foresight.stet)
 - **A family's number and its moves always give back the same game.** They're all that a save holds, and a save is accepted just when the rules allow all of its moves. Playing, Undo and trying again always leave such a list. Undo takes off just the last move, and trying again stops in the workshop of the generation that was asked for. That the list is written out and read back unchanged is only tested. (diary.stet)
 - **The page asks first before it drops more than your last move.** That's proved of every button, key and link, for the game that the tab is showing. That a tab never overwrites newer play from another tab is only tested, and so are the question's words. Undo never asks, so pressing it again and again can still empty a game. (app.stet)
-- **A link's number names a family just when** it's digits alone and at most 999999, and the family is the one that those digits spell. A family's own link has nothing after the page's address but `?family=` and a number that reads back as that family. Finding the number in the address, starting the family and clearing the address afterward are only tested. (link.stet)
+- **A link's number names a family just when** it's digits alone and at most 999999, and the family is the one that those digits spell. A family's own link has nothing after the page's address but `?family=` and a number that reads back as that family. Any address that a browser gives has a form without its link, whose path has lost nothing but extra slashes at its start. Finding the number in the address, starting the family and putting that form in the address afterward are only tested. (link.stet)
 - **A happy accident is a part that comes out at exactly 0,** from faults that pull at least 5 each way. Every such part counts, just once, and no other does. (family.stet)
 - **No caption is chosen three times in an album, or twice among ten generations in a row,** and building a robot changes no older one's. That each is true of its robot is only tested. A robot that runs out of captions gets a line with its own number, and it's only tested that such a line never repeats another. (captions.stet)
 - **Some shape of robot can do all of a generation's chores.** That doesn't say that a family can breed it. (garden.stet)
@@ -86,6 +86,7 @@ These are only tested.
 - If another family has any moves, even in a finished game, the page asks before the link replaces it, and Cancel keeps it. The ticket didn't ask for that question, but no game may be lost without one.
 - Once a link has been followed or declined it leaves the address, so a reload keeps whichever family is being played by then.
 - A family's number is written in the digits 0 to 9 alone, and runs from 0 to 999999, with or without leading zeros. For anything else the page opens as it would without the link, and says "That link doesn't name a family." until that's dismissed or a move is made, in any tab. Undo and New family aren't moves.
+- A link whose path starts with extra slashes, as in `//?family=7`, does just what it does with one, and leaves the address at the same moment. The extra slashes go with it, and Copy link leaves them out.
 - Other things in the address are ignored. If it has `family` twice, the first counts.
 - The number, the button and the messages can be read at 360 by 740, and the buttons reached by keyboard. The help has a sentence on links.
 

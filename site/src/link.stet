@@ -19,6 +19,8 @@ pub fn bare(address: Str) -> Str {
   address.cut('#').0.cut('?').0
 }
 
+const slash = ascii_set("/")
+
 // Where the page is on its site, without its link.
 pub fn page_at(address: Str) -> Href? {
   spec path = bare(address)
@@ -32,7 +34,8 @@ pub fn page_at(address: Str) -> Href? {
       and every at in 0..path.size - page.size { path[at] == '/' }
   }
 
-  Href.on_this_site(bare(address))
+  // An address that starts with two slashes would name another site.
+  Href.on_this_site("/" + bare(address).trim_start_chars(slash))
 }
 
 pub fn to_family(seed: Seed, address: Str) -> Text { "{bare(address)}?family={seed}" }

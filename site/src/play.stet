@@ -152,6 +152,8 @@ pub action start_over() {
   save(shown, Diary(any_seed()))
 }
 
+pub live page = link.page_at(router.url) else panic("a browser's address is always on its site")
+
 // Starts the family that the address names, unless it's already under way.
 task follow_link {
   value = router.query("family") else return
@@ -194,6 +196,4 @@ task dismiss_at_next_move {
 }
 
 // Takes the link out of the address, or a reload would follow it again.
-fn drop_link() {
-  if link.page_at(router.url) is some(page) { router.replace(page) }
-}
+fn drop_link() { router.replace(@page) }

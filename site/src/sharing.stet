@@ -1,7 +1,6 @@
 // The family's number, and a button that copies its link.
 import browser
 import icons { Icon }
-import router
 import ./garden { Seed }
 import ./link
 import ./play
@@ -27,7 +26,7 @@ pub view Sharing() { <FamilyLink key={play.game.seed} seed={play.game.seed}/> }
 view FamilyLink(seed: Seed) {
   var copying = Copying.untried
   var origin = window.origin
-  live address = link.to_family(seed, "{@origin}{router.url}")
+  live address = link.to_family(seed, "{@origin}{play.page}")
 
   action copy_link() {
     skip if running
