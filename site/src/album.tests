@@ -1,6 +1,7 @@
-import test_tabs { BrowserTab, css, wait }
-import ./captions { expect_few_repeats }
+import test_tabs { BrowserTab, css, open_tab, wait }
+import ./captions { expect_few_repeats, hints_at_a_fault }
 import ./garden { Seed }
+import ./parts { Kind }
 import ./visit { go_on, open_game, open_save, save_after }
 
 with test_tabs
@@ -82,6 +83,35 @@ test "a robot has the same caption when it's built, in the album and in its reco
   expect tab.texts(css(".photo:last-child i")) == caption
   tab.click(css(".photo:last-child"))
   expect tab.texts(css(".sitter p")) == caption
+}
+
+test "a perfect robot isn't said to have faults, in the garden, the album or its record" {
+  set_time_limit(120s)
+  tab = open_tab("/?family=271828")
+  var in_gardens = List<Text>()
+  for at, maker in ["the factory", "Mabel", "Ratchet", "Bolt", "Bean", "Ratchet"] {
+    for kind in Kind.all { tab.click("{kind.label} by {maker}") }
+    if at + 1 is 2 | 4 { tab.click("Rest Ratchet") }
+    go_on(tab)
+    in_gardens.append(tab.texts(css(".caption")))
+    go_on(tab)
+  }
+
+  tab.click("Album")
+  album = tab.texts(css(".photo i"))
+  expect album[1..] == in_gardens and album[3] != album[6]
+  expect album[..3] == [
+    "Came from the factory only slightly wrong.",
+    "Very vain about its factory legs, work arm, ruler arm, eye and body.",
+    "Nothing wrong that a hat wouldn't hide.",
+  ]
+  for (name, generation) in [("Bolt", 3), ("Hinge", 6)] {
+    tab.click(css(".photo", showing: name))
+    expect tab.texts(css(".part-tab b")) == ["0%", "0%", "0%", "0°", "0%"]
+    expect tab.texts(css(".sitter p")) == [album[generation]]
+    expect (album[generation], hints_at_a_fault(album[generation])) == (album[generation], false)
+    tab.click("Close")
+  }
 }
 
 test "a chart follows its part's error down the generations" {

@@ -1,3 +1,4 @@
+import ./diary
 import ./family { Origin }
 import ./parts { PerPart, Shape, Wear, blueprint }
 
@@ -42,6 +43,23 @@ test "even fifty robots that are just alike have few repeats" {
   expect_few_repeats(texts)
   expect Set.of(texts[..=10]).size == 11 and Set.of(texts).size == 41
   expect texts[50] == "Has 50 ancestors to blame."
+}
+
+// Whether a line has a word that speaks of a fault, or of being only nearly right.
+pub fn hints_at_a_fault(text: Str) -> Bool {
+  hints = [
+    "fault", "flaw", "error", "wrong", "worse", "blame", "almost", "nearly", "slight", "enough",
+    "more or less", "pass", "hide", "notice", "explain", "eventually", "attempt",
+  ]
+  hints.any(hint => text.lower_ascii().contains(hint))
+}
+
+const won_game: [u8] = embed "golden/won_game.json"
+const won_games_captions: [u8] = embed "golden/won_game_captions.txt"
+
+test "a saved album keeps its captions" {
+  game = diary.read(won_game.utf8_lossy())?.replay() else panic("the save wasn't loaded")
+  expect captions(game.shop.family).join("\n") == won_games_captions.utf8_lossy().trim()
 }
 
 // A joke that belongs to each oddity.
