@@ -54,6 +54,10 @@ pub fn hints_at_a_fault(text: Str) -> Bool {
   hints.any(hint => text.lower_ascii().contains(hint))
 }
 
+fn calls_it_perfect(text: Str) -> Bool {
+  ["perfect", "exact", "true"].any(word => text.lower_ascii().contains(word))
+}
+
 const won_game: [u8] = embed "golden/won_game.json"
 const won_games_captions: [u8] = embed "golden/won_game_captions.txt"
 
@@ -84,14 +88,17 @@ test "each oddity has its own remarks" {
 
 fn is_true_of(text: Str, robots: [Robot], generation: Int) -> Bool {
   robot = robots[generation]
-  if generation == 0 { return text == "Came from the factory only slightly wrong." }
-  if compliments.has(text) { return Kind.all.all(kind => -10 < robot.shape.at(kind) < 10) }
+  has_error = Kind.all.any(kind => robot.shape.at(kind) != 0)
+  if generation == 0 and has_error { return text == "Came from the factory only slightly wrong." }
   if text.starts_with("Very vain") {
     return Kind.all.all(kind => {
       text.contains(" {kind.label.lower_ascii()}") == (robot.origins.at(kind) == :factory)
     })
   }
 
+  if not has_error { return calls_it_perfect(text) and not hints_at_a_fault(text) }
+  if calls_it_perfect(text) { return false }
+  if compliments.has(text) { return Kind.all.all(kind => -10 < robot.shape.at(kind) < 10) }
   for (kind, sign, _) in jokes {
     out = sign * robot.shape.at(kind)
     if remarks_on(kind, sign > 0).has(text) { return out >= 10 }
@@ -123,4 +130,40 @@ test "in any family, captions are true, seldom repeat, and stay as they are" (
   expect_few_repeats(texts)
   expect texts.size == 51 and texts[..=25] == halfway
   for generation, text in texts { expect is_true_of(text, family.robots, generation) }
+}
+
+// Drawn errors are hardly ever all 0. Here the first child is perfect and builds the rest, and each
+// of those is perfect too, unless the drawn part is made with a notch of wear.
+test "a robot is called perfect only if it is, and then nothing hints at a fault" (
+  founder: Shape,
+  children: List<(Kind?, Kind?)>,
+) {
+  var family = Family(founder)
+  family.add_child(parts.per_part(_ => Origin.factory))
+  for generation in 2..=50 {
+    (spare, worn) = children.get(generation % max(1, children.size)) else (none, none)
+    family.add_child(parts.per_part(kind => {
+      if spare == kind {
+        Origin.factory
+      } else {
+        :built(1, if worn == kind { 1 } else { 0 })
+      }
+    }))
+  }
+
+  texts = captions(family)
+  expect_few_repeats(texts)
+  for generation, text in texts {
+    expect (text, is_true_of(text, family.robots, generation)) == (text, true)
+  }
+}
+
+// Saved albums have this caption, and it's true.
+test "a perfect robot is vain about its spare, even where that's been said once before" {
+  var family = copies_of(0, [])
+  with_spare_eye = PerPart { ..parts.per_part(_ => Origin.built(0, 0)), eye: :factory }
+  family.add_child(with_spare_eye)
+  for _ in 0..10 { family.add_child(parts.per_part(_ => Origin.built(0, 1))) }
+  family.add_child(with_spare_eye)
+  expect [1, 12].all(at => captions(family)[at] == "Very vain about its factory eye.")
 }
