@@ -35,7 +35,7 @@ These are proved for every game. The proofs cover the rules, and not the page ar
 - **The page asks first before it drops more than your last move.** That's proved of every button, key and link, for the game that the tab is showing. That a tab never overwrites newer play from another tab is only tested, and so are the question's words. Undo never asks, so pressing it again and again can still empty a game. (app.stet)
 - **A link's number names a family just when** it's digits alone and at most 999999, and the family is the one that those digits spell. A family's own link has nothing after the page's address but `?family=` and a number that reads back as that family. Any address that a browser gives has a form without its link, whose path has lost nothing but extra slashes at its start. Finding the number in the address, starting the family and putting that form in the address afterward are only tested. (link.stet)
 - **A happy accident is a part that comes out at exactly 0,** from faults that pull at least 5 each way. Every such part counts, just once, and no other does. (family.stet)
-- **No caption is chosen three times in an album, or twice among ten generations in a row,** and building a robot changes no older one's. That each is true of its robot is only tested. A robot that runs out of captions gets a line with its own number, and it's only tested that such a line never repeats another. (captions.stet)
+- **No caption is chosen three times in an album, or twice among ten generations in a row,** and building a robot changes no older one's. That each is true of its robot, and that only a robot with no error is called perfect, is only tested. A robot that runs out of captions gets a line with its own number, and it's only tested that such a line never repeats another. (captions.stet)
 - **Some shape of robot can do all of a generation's chores.** That doesn't say that a family can breed it. (garden.stet)
 
 Playing a move, replaying a save, looking ahead and reading a link's number are also proved never to crash. The rest of the code isn't.
@@ -101,6 +101,7 @@ These are only tested.
 - A chore's picture shows the hand, just where the measurements put it. Every miss is marked at the work with a red loop and a cross, however small it is.
 - A name tag has the color of the parts that its robot makes. The help and generation 5's tip say so.
 - No caption appears more than twice in an album, or twice among ten generations in a row. Each is true of its robot, and doesn't change as later robots are built.
+- A robot with no error is called perfect, unless it's vain about its spares, and no other robot is. It never gets a line that's meant for small errors, even one as mild as "Almost worryingly normal." Captions aren't saved, so an older album that had such a line changes from that robot on.
 
 ## The code
 

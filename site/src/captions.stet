@@ -1,6 +1,6 @@
 // What's written under each robot's picture in the album.
 import ./family { Family, Robot }
-import ./parts { Kind }
+import ./parts { Kind, blueprint }
 import ./words
 
 // An error smaller than this goes unremarked.
@@ -10,7 +10,11 @@ const noticeable = 10
 type Caption = remark(Text) | numbered(generation: Int)
 
 // Every robot's caption, starting with the founder's.
-pub fn captions(family: Family) -> List<Text> { choose_all(family.robots).map(wording) }
+pub fn captions(family: Family) -> List<Text> {
+  choose_all(family.robots).map(caption => wording(caption, family.robots))
+}
+
+fn is_perfect(robot: Robot) -> Bool { robot.shape == blueprint }
 
 // Each caption depends only on its robot and the older ones, so a later robot never changes it.
 fn choose_all(robots: [Robot]) -> List<Caption> {
@@ -28,7 +32,15 @@ fn choose_all(robots: [Robot]) -> List<Caption> {
 
   if robots.is_empty() { return [] }
   var chosen = choose_all(robots[..robots.size - 1])
-  chosen.push(choose(candidates(robots), chosen))
+  caption = choose(candidates(robots), chosen)
+
+  // Praise comes last, so that it never displaces a true caption in an album that's been saved.
+  if caption is :numbered(generation) and is_perfect(robots[generation]) {
+    chosen.push(choose(in_turn(praises, generation), chosen))
+  } else {
+    chosen.push(caption)
+  }
+
   chosen
 }
 
@@ -56,9 +68,11 @@ fn may_use(caption: Caption, earlier: [Caption]) -> Bool {
   earlier.count(it => it == caption) < 2 and not earlier[max(0, earlier.size - 9)..].has(caption)
 }
 
-fn wording(caption: Caption) -> Text {
+fn wording(caption: Caption, robots: [Robot]) -> Text {
   match caption {
     :remark(text) => text
+    :numbered(generation) if is_perfect(robots[generation]) =>
+      "Perfect, after {generation} generations of practice."
     :numbered(generation) => match generation % 5 {
       0 => "Has {generation} ancestors to blame."
       1 => "The best of {generation} attempts, it says."
@@ -69,12 +83,13 @@ fn wording(caption: Caption) -> Text {
   }
 }
 
-// All that's true of the youngest of these robots, with the best first.
+// All that's true of the youngest of these robots, other than praise, with the best first.
 fn candidates(robots: [Robot]) -> List<Text> {
   generation = robots.size - 1
-  if generation == 0 { return ["Came from the factory only slightly wrong."] }
-
   robot = robots[generation]
+  has_errors = not is_perfect(robot)
+  if generation == 0 and has_errors { return ["Came from the factory only slightly wrong."] }
+
   var found = List<Text>()
   spares = Kind.all.filter(kind => robot.origins.at(kind) == :factory)
   if not spares.is_empty() {
@@ -82,7 +97,7 @@ fn candidates(robots: [Robot]) -> List<Text> {
   }
 
   oddities = Kind.all.filter(kind => robot.shape.at(kind).abs() >= noticeable)
-  if oddities.is_empty() { found.append(in_turn(compliments, generation)) }
+  if has_errors and oddities.is_empty() { found.append(in_turn(compliments, generation)) }
 
   // Taking turns among the oddities, the records and the remarks keeps the album varied.
   for kind in in_turn(oddities, generation) {
@@ -105,6 +120,20 @@ fn sets_record(robots: [Robot], kind: Kind) -> Bool {
   robots[..robots.size - 1].all(older => older.shape.at(kind) * error.sign() < error.abs())
 }
 
+const praises: List<Text> = [
+  "Perfect, and knows it.",
+  "Exactly what the blueprint had in mind.",
+  "True to the last rivet.",
+  "Measures up perfectly.",
+  "Perfect from top to toe.",
+  "Exact in all five parts, and smug about it.",
+  "Perfect, to the family's surprise.",
+  "So true that the spirit level is jealous.",
+  "The perfect robot for the catalog's cover.",
+  "Fits the overalls exactly.",
+]
+
+// These are for a robot whose errors are all small. Each hints that it has one.
 const compliments: List<Text> = [
   "Could pass for the blueprint, in poor light.",
   "Almost worryingly normal.",

@@ -39,10 +39,16 @@ pub fn expect_few_repeats(texts: [Text]) {
 }
 
 test "even fifty robots that are just alike have few repeats" {
-  texts = captions(copies_of(parts.Error(each(0, 40, -40)), List.filled(50, Wear(0))))
+  legs = parts.Error(each(0, 5, 40, -40))
+  texts = captions(copies_of(legs, List.filled(50, Wear(0))))
   expect_few_repeats(texts)
   expect Set.of(texts[..=10]).size == 11 and Set.of(texts).size == 41
-  expect texts[50] == "Has 50 ancestors to blame."
+  expect texts[50]
+    == if legs == 0 {
+      "Perfect, after 50 generations of practice."
+    } else {
+      "Has 50 ancestors to blame."
+    }
 }
 
 // Whether a line has a word that speaks of a fault, or of being only nearly right.
@@ -82,7 +88,7 @@ const jokes: List<(Kind, Int, Text)> = [
 
 test "each oddity has its own remarks" {
   for (kind, sign, joke) in jokes { expect remarks_on(kind, sign > 0).has(joke) }
-  all = compliments + jokes.flat_map(((kind, sign, _)) => remarks_on(kind, sign > 0))
+  all = praises + compliments + jokes.flat_map(((kind, sign, _)) => remarks_on(kind, sign > 0))
   expect Set.of(all).size == all.size
 }
 
