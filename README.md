@@ -48,7 +48,7 @@ These are only tested.
 - That the board says the same in high contrast. Its dots, notches, choices and focus are read back from pictures, in Chromium's two emulated themes.
 - That the summary, the cards and the foretold records show what the look ahead found, and that a choice's score is the one that the summary then shows. Both come from the same function, but it's the page that gives it each plan.
 - That looking ahead leaves the save, the album and the register as they were, and when a foretold record closes.
-- That choosing a maker moves no choice, which is tried in five sizes of window. Its speed was measured once, at 20 to 35 ms for a click in generation 47, and no test repeats that.
+- That choosing a maker moves no choice, which is tried in over a hundred widths, with a scroll bar and on a phone. Its speed was measured once, at 20 to 35 ms for a click in generation 47, and no test repeats that.
 - When the messages about an unreadable save and a bad link show.
 - That the number and the link are those of the family on the screen, that a link starts its family or carries it on, and that two browsers which follow one link show the same game. A browser that won't copy is played by a fake.
 - That each button and key asks for the right move, and that a key that's held acts just once.
@@ -97,7 +97,8 @@ These are only tested.
 - With the browser's font at any size from 16 to 24 px, in a window at least 700 wide, nothing on the workshop's or the garden's board overlaps or is cut off. The words grow in step with the font. The page may scroll down, but not sideways. A larger font gets the layout of a narrower window, where Build floats over the window's foot.
 - At 16 px, in a window of 1024 by 640 or more, the three verdicts, the look ahead's summary, the choices for legs and work arm, and Build are in sight together, and none covers another. That isn't promised with a larger font.
 - In high contrast (forced colors), light or dark, a dot is filled just when its chore is reached. A meter's notch is solid if it's worn, striped if the plan would wear it, struck through if a rest would mend it, and otherwise hollow. The chosen maker is filled with the theme's highlight, and the focus is a ring outside it. Name tags and stars keep their colors.
-- All of the look ahead can be read at 360 by 740, and reached by keyboard. Choosing a maker feels instant, and moves no choice. The help and generation 3's tip explain the look ahead and the scores.
+- Choosing a maker feels instant. At 16 px it moves no choice, at any width from 320 up, with or without a scroll bar, and each reason is still written in full.
+- All of the look ahead can be read at 360 by 740, and reached by keyboard. The help and generation 3's tip explain the look ahead and the scores.
 - A chore's picture shows the hand, just where the measurements put it. Every miss is marked at the work with a red loop and a cross, however small it is.
 - A name tag has the color of the parts that its robot makes. The help and generation 5's tip say so.
 - No caption appears more than twice in an album, or twice among ten generations in a row. Each is true of its robot, and doesn't change as later robots are built.

@@ -65,6 +65,12 @@ dialog { border: 2px solid var(--ink); border-radius: 1rem; background: var(--sh
 .board-label h2 { margin-bottom: 0.3rem; font-size: 1.2rem; line-height: 1.15; }
 .board-label small { color: var(--faint-ink); font-size: 0.75rem; }
 
+/* Words that change with the plan always take the room of their longest form, which is laid out
+   unseen behind them. So however they wrap, the choices below don't move. */
+[data-longest] { display: grid; }
+[data-longest] > *, [data-longest]::after { grid-area: 1 / 1; }
+[data-longest]::after { content: attr(data-longest); visibility: hidden; }
+
 /* In every style sheet, a layout changes at a width in em, so that a larger font gets the layout of
    a narrower window. A font-size changes at a width in px, so that a larger font never picks a
    smaller one. */

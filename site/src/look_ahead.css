@@ -1,7 +1,10 @@
-/* The summary has more room than its longest words need, so the choices don't move as it changes. */
-.summary { display: grid; align-content: space-between; gap: 0.2rem; min-height: 9rem; padding: 0.45rem 0.55rem; border-radius: 0.6rem; background: #e8f2dc; font-size: 0.82rem; line-height: 1.25; }
+.summary { display: grid; align-content: space-between; gap: 0.2rem; padding: 0.45rem 0.55rem; border-radius: 0.6rem; background: #e8f2dc; font-size: 0.82rem; line-height: 1.25; }
 .summary.troubled { background: #fde6dc; }
 .summary p { margin: 0; }
+
+/* Some of the summary is bold, so its room is measured in bold. */
+.summary p::after { font-weight: 600; }
+
 .summary .link { display: flex; align-items: center; justify-self: start; gap: 0.25rem; min-height: 1.5rem; font-size: inherit; }
 
 .look-ahead { margin-top: 0.7rem; padding: 0.5rem 0.9rem 0.9rem; border: 2px solid var(--ink); border-radius: 1rem; background: var(--sheet); }
@@ -61,7 +64,8 @@
 }
 
 @media (max-width: 51.25em) {
-  .summary { grid-template-columns: 1fr auto; align-content: center; align-items: center; gap: 0.5rem; min-height: 5em; padding-block: 0; }
+  .summary { grid-template-columns: 1fr auto; align-content: center; align-items: center; gap: 0.5rem; padding-block: 0.2rem; }
+  .summary p { align-items: center; }
   .look-ahead { padding-inline: 0.5rem; }
   .prospects { grid-template-columns: repeat(2, minmax(0, 1fr)); gap: 0.3rem; }
 }
@@ -69,6 +73,11 @@
 @media (max-width: 40em) {
   .prospect { column-gap: 0.25rem; padding-inline: 0.25rem; }
   .prospect header { display: grid; justify-content: start; }
+}
+
+/* Side by side, some cards' words would wrap, and the page's height would change with the plan. */
+@media (max-width: 22em) {
+  .prospects { grid-template-columns: minmax(0, 1fr); }
 }
 
 @media (max-width: 640px) {

@@ -9,17 +9,22 @@ import ./robot_picture { Portrait }
 import ./words
 import ./figure
 
+const longest_summary =
+  "Left alone: 10 of 12 chores. First miss in generation 48. The last bloom wilts in generation 48."
+
 pub view Summary() {
   ahead = play.ahead else return
 
   <div class="board-end summary" class.troubled={ahead.first_miss() is not none}>
-    <p role="status">
-      <b>"Left alone: {ahead.score()} of {ahead.full_score()} chores."</b>
-      if ahead.first_miss() is some(generation) { " First miss in generation {generation}." }
-      if ahead.phase == :wilted {
-        " The last bloom wilts in generation {ahead.family.youngest()}."
-      }
-      if ahead.phase == :flourished { " The line lasts." }
+    <p role="status" data-longest={longest_summary}>
+      <span>
+        <b>"Left alone: {ahead.score()} of {ahead.full_score()} chores."</b>
+        if ahead.first_miss() is some(generation) { " First miss in generation {generation}." }
+        if ahead.phase == :wilted {
+          " The last bloom wilts in generation {ahead.family.youngest()}."
+        }
+        if ahead.phase == :flourished { " The line lasts." }
+      </span>
     </p>
     <button class="link" on.click={Window.focus("look-ahead")}>
       <Icon name={icons.telescope}/>

@@ -20,8 +20,7 @@
 .choice input { position: absolute; inset: 0; width: 100%; height: 100%; margin: 0; opacity: 0; cursor: pointer; }
 .choice input:disabled { cursor: not-allowed; }
 
-/* It keeps its room while it's empty, so that the choices don't move as the plan changes. */
-.reason { display: grid; align-items: center; min-height: 2.2em; margin: auto 0 0; color: var(--rust); font-size: 0.72rem; line-height: 1.1; text-align: center; }
+.reason { align-items: center; margin: auto 0 0; color: var(--rust); font-size: 0.72rem; line-height: 1.1; text-align: center; }
 
 .dots { display: flex; gap: 2px; }
 .dots i { width: 0.4375rem; height: 0.4375rem; border: 1px solid currentColor; border-radius: 50%; }
@@ -60,7 +59,6 @@
 
 @media (max-width: 40em) {
   .choice { height: 2.75rem; }
-  .reason { min-height: 3.3em; }
 }
 
 @media (max-width: 1260px) {

@@ -60,8 +60,10 @@ table explain(objection: Objection) -> Str {
 
 // Why a maker's choices are disabled, if any are. It's written out, since a tooltip needs a mouse.
 view Reason(maker: Maker) {
-  <p class="reason">
-    if play.game.shop.objection_to(play.plan, maker) is some(objection) { {explain(objection)} }
+  <p class="reason" data-longest={explain(:worn_out)}>
+    if play.game.shop.objection_to(play.plan, maker) is some(objection) {
+      <span>{explain(objection)}</span>
+    }
   </p>
 }
 
