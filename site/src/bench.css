@@ -6,8 +6,9 @@
 .sitting:hover { background: #fdf0c8; }
 .ancestor small { color: var(--faint-ink); font-size: 0.75rem; text-align: center; }
 
-/* In a narrow column a tag gives up its padding, to leave room for the widest name. */
-.ancestor :global(.name-tag) { padding-inline: clamp(0em, 50% - 2.25em, 0.5em); }
+/* A tag's padding gives way if its name needs the room. */
+.ancestor :global(.name-tag) { display: grid; grid-template-columns: minmax(0, 0.5em) max-content minmax(0, 0.5em); padding-inline: 0; }
+.ancestor :global(.name-tag)::before { content: ""; }
 
 .faults { display: flex; justify-content: center; gap: 0 0.25rem; letter-spacing: -0.02em; }
 .faults span { display: inline-flex; align-items: center; gap: 1px; }
