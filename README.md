@@ -43,7 +43,7 @@ Playing a move, replaying a save, looking ahead and reading a link's number are 
 These are only tested.
 
 - All that the page draws and says. It's proved that a drawing is given the hip, shoulder and arm that the rules use (figure.stet), but not that it draws them. So tests measure sample robots from the SVG on each screen, out to both limits of every part, and follow a drawn arm to see that its hand lands on the work or misses by the stated gap. They also read back each maker's dots, the trace's tree, the records and the register, and see that no words are cut off in five sizes of window. A part's bend is only for looks, and comes from the eyes of the robots that handed it down.
-- That a chore's picture holds the hand and marks each miss, and that the verdicts, the summary, the limbs' choices and Build are in sight together, which is tried in eight sizes of window from 1024 by 640 up.
+- That a chore's picture holds the hand and marks each miss, and that the verdicts, the summary, the limbs' choices and Build are in sight together, which is tried at 16 px in eight sizes of window from 1024 by 640 up.
 - That the boards can be read with a large font. Five boards are measured at each whole size from 16 to 24 px, on both sides of each change of layout and at widths in between.
 - That the board says the same in high contrast. Its dots, notches, choices and focus are read back from pictures, in Chromium's two emulated themes.
 - That the summary, the cards and the foretold records show what the look ahead found, and that a choice's score is the one that the summary then shows. Both come from the same function, but it's the page that gives it each plan.
@@ -83,7 +83,7 @@ These are only tested.
 - Copy link copies the page's whole address, ending in `?family=271828` and carrying nothing else, and the page says "Link copied." If the browser won't copy, the link is shown instead. Neither message outlasts its family.
 - The number and the link are always those of the family on the screen. Two people who start from the same link and make the same moves get the same robots, chores and ending.
 - Opening a link starts that family in generation 1, and saves it at once. If it's the family that's being played, the game carries on where it was.
-- If another family has any moves, even in a finished game, the page asks before the link replaces it, and Cancel keeps it. The ticket didn't ask for that question, but no game may be lost without one.
+- If another family has any moves, even in a finished game, the page asks before the link replaces it, and Cancel keeps it.
 - Once a link has been followed or declined it leaves the address, so a reload keeps whichever family is being played by then.
 - A family's number is written in the digits 0 to 9 alone, and runs from 0 to 999999, with or without leading zeros. For anything else the page opens as it would without the link, and says "That link doesn't name a family." until that's dismissed or a move is made, in any tab. Undo and New family aren't moves.
 - A link whose path starts with extra slashes, as in `//?family=7`, does just what it does with one, and leaves the address at the same moment. The extra slashes go with it, and Copy link leaves them out.
@@ -103,6 +103,14 @@ These are only tested.
 - A name tag has the color of the parts that its robot makes. The help and generation 5's tip say so.
 - No caption appears more than twice in an album, or twice among ten generations in a row. Each is true of its robot, and doesn't change as later robots are built.
 - A robot with no error is called perfect, unless it's vain about its spares, and no other robot is. It never gets a line that's meant for small errors, even one as mild as "Almost worryingly normal." Captions aren't saved, so an older album that had such a line changes from that robot on.
+
+## What the owner has chosen to keep
+
+- A link to another family asks before it replaces a game.
+- A first visit's random family isn't saved by copying its link.
+- A yes does nothing if the game has changed since the question.
+- Undo never asks, and there's no Redo.
+- In a narrow window, the focus can go behind Build. With a large font, a wider window counts as narrow.
 
 ## The code
 

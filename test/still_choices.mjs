@@ -65,8 +65,8 @@ async function tellingChoices() {
   return [...found.values()]
 }
 
-// Between them these have a reason that comes and goes, each sentence of the summary, misses of
-// three figures, and robots who may never be born, on both sides of a change of garden.
+// Between them these have a reason that comes and goes, short and long summaries, misses of three
+// figures, and robots who may never be born.
 const workshops = {
   "generation 5": won(5),
   "generation 48": won(48),
