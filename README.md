@@ -13,6 +13,7 @@ The game is saved in the browser after each move, and any move can be undone. Th
     stet run --watch    # serves it at http://127.0.0.1:8080
     stet test           # needs Node 22.15 or later, and Chromium
     stet test --scripts # also runs test/, on the built site
+    slow/sweeps.sh      # runs those with more fonts, widths and plans
     stet prove
     stet release        # writes the site to site/dist
 
@@ -44,11 +45,11 @@ These are only tested.
 
 - All that the page draws and says. It's proved that a drawing is given the hip, shoulder and arm that the rules use (figure.stet), but not that it draws them. So tests measure sample robots from the SVG on each screen, out to both limits of every part, and follow a drawn arm to see that its hand lands on the work or misses by the stated gap. They also read back each maker's dots, the trace's tree, the records and the register, and see that no words are cut off in five sizes of window. A part's bend is only for looks, and comes from the eyes of the robots that handed it down.
 - That a chore's picture holds the hand and marks each miss, and that the verdicts, the summary, the limbs' choices and Build are in sight together, which is tried at 16 px in eight sizes of window from 1024 by 640 up.
-- That the boards can be read with a large font. Five boards are measured at each whole size from 16 to 24 px, on both sides of each change of layout and at widths in between.
+- That the boards can be read with a large font. Five boards are measured at 16, 20 and 24 px, on both sides of each change of layout and at widths in between. slow/sweeps.sh tries each whole size.
 - That the board says the same in high contrast. Its dots, notches, choices and focus are read back from pictures, in Chromium's two emulated themes.
 - That the summary, the cards and the foretold records show what the look ahead found, and that a choice's score is the one that the summary then shows. Both come from the same function, but it's the page that gives it each plan.
 - That looking ahead leaves the save, the album and the register as they were, and when a foretold record closes.
-- That choosing a maker moves no choice, which is tried in over a hundred widths, with a scroll bar and on a phone. Its speed was measured once, at 20 to 35 ms for a click in generation 47, and no test repeats that.
+- That choosing a maker moves no choice, which is tried in some forty widths, with a scroll bar and on a phone, and in over a hundred by slow/sweeps.sh. Its speed was measured once, at 20 to 35 ms for a click in generation 47, and no test repeats that.
 - When the messages about an unreadable save and a bad link show.
 - That the number and the link are those of the family on the screen, that a link starts its family or carries it on, and that two browsers which follow one link show the same game. A browser that won't copy is played by a fake.
 - That each button and key asks for the right move, and that a key that's held acts just once.

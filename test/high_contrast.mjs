@@ -2,7 +2,7 @@
 // With forced colors, the board tells a player the same things as it does without them.
 import assert from "node:assert/strict"
 import { test } from "node:test"
-import { withTab } from "./support/browser.mjs"
+import { isFullSweep, withTab } from "./support/browser.mjs"
 import { leftAlone, won } from "./support/saves.mjs"
 import { see } from "./support/seeing.mjs"
 
@@ -83,7 +83,7 @@ for (const forcedColors of ["light", "dark"]) {
       await tab.resize(width, height)
       for (const save of saves) {
         await tab.open(save)
-        for (let plan = 0; plan < 3; plan++) {
+        for (let plan = 0; plan < (isFullSweep ? 3 : 1); plan++) {
           await tab.run(changePlan, step++)
           const { choices, meters } = await see(tab)
           assert.deepEqual({ choices, meters }, await tab.run(meaning))

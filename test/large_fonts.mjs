@@ -2,7 +2,7 @@
 // The boards can be read with a large font set in the browser.
 import assert from "node:assert/strict"
 import { describe, test } from "node:test"
-import { withTab } from "./support/browser.mjs"
+import { isFullSweep, withTab } from "./support/browser.mjs"
 import { choicesOutOfSight, flawsIn, textSizesIn } from "./support/reading.mjs"
 import { leftAlone, won } from "./support/saves.mjs"
 
@@ -78,7 +78,7 @@ describe("with any font from 16 to 24 px, from 700 wide up, a player can read", 
     test(board, () => withTab({}, async tab => {
       await tab.open(save)
       assert.equal((await tab.texts(".board .ancestor")).length, 6)
-      for (let font = 16; font <= 24; font++) {
+      for (let font = 16; font <= 24; font += isFullSweep ? 1 : 4) {
         await setUp(tab, font, 700, 800)
         for (const width of await tab.widthsToTry(700, 12 * font)) {
           await tab.resize(width, 800)
@@ -107,7 +107,7 @@ test("with a large font, no other screen scrolls sideways", () => withTab({}, as
   for (const button of ["Album", "Register", "How to play", "Ohm's record"]) {
     await tab.open(won(20))
     await tab.click(button)
-    for (const font of [20, 24]) {
+    for (const font of isFullSweep ? [20, 24] : [24]) {
       await setUp(tab, font, 700, 800)
       for (const width of await tab.widthsToTry(700, 12 * font)) {
         await tab.resize(width, 800)

@@ -2,7 +2,7 @@
 // At 16 px, choosing a maker moves no choice.
 import assert from "node:assert/strict"
 import { describe, test } from "node:test"
-import { withTab } from "./support/browser.mjs"
+import { isFullSweep, withTab } from "./support/browser.mjs"
 import { flawsIn } from "./support/reading.mjs"
 import { leftAlone, won } from "./support/saves.mjs"
 
@@ -81,7 +81,7 @@ describe("at any width from 320 up, no choice moves", { concurrency: 3 }, () => 
 
         // Words wrap most often on a phone.
         const phones = Array.from({ length: 16 }, (_, at) => 320 + 4 * at)
-        const widths = [...phones, ...await tab.widthsToTry(384, 14)]
+        const widths = [...phones, ...await tab.widthsToTry(384, isFullSweep ? 14 : 140)]
         const measure = async () => {
           const found = []
           for (const width of widths) {

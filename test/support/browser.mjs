@@ -7,6 +7,9 @@ import http from "node:http"
 import os from "node:os"
 import path from "node:path"
 
+// slow/sweeps.sh sets this, to try more fonts, widths and plans than the gate has time for.
+export const isFullSweep = process.env.FULL_SWEEP === "1"
+
 const contentTypes = { ".html": "text/html", ".js": "text/javascript", ".svg": "image/svg+xml" }
 
 async function serve(site) {
