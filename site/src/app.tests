@@ -1,6 +1,6 @@
 import test_tabs { BrowserTab, css, open_blank_tab, open_tab, wait }
 import ./gardener { Style }
-import ./visit { expect_words_to_fit, go_on, open_game, open_save, save_after, windows }
+import ./visit { expect_words_to_fit, go_on, open_game, open_save, save_after, saved_text, windows }
 
 with test_tabs
 
@@ -57,13 +57,13 @@ test "starting over asks first" {
 test "the question before a new family says what will be lost, and Cancel loses nothing" {
   tab = open_game()
   go_on(tab)
-  (before, save) = (tab.screen(), tab.stored(:local, "family"))
+  (before, save) = (tab.screen(), saved_text(tab))
   tab.click("New family")
   expect tab.is_visible("Start a new family?")
   expect tab.is_visible("This family and its album will be gone for good.")
   tab.click("Cancel")
   expect tab.is_visible("Meet Parsnip") and tab.screen() == before
-  expect tab.stored(:local, "family") == save
+  expect saved_text(tab) == save
 }
 
 test "a second tab follows the first, and drops a plan or a record that no longer fits" {
@@ -167,7 +167,7 @@ test "while storage is full the game goes on with a warning, and is saved once t
   expect tab.has_text(css("body"), "Your changes couldn't be saved on this device.")
   tab.set_storage_full(false)
   go_on(tab)
-  expect tab.stored(:local, "family") == save_after(4, :careless)
+  expect saved_text(tab) == save_after(4, :careless)
 }
 
 test "when two tabs build at once, the first child stands and the save still loads" {
@@ -186,7 +186,7 @@ test "New family, in a tab that has missed a whole game, doesn't erase that game
   won = save_after(50, :breeder)
   tab.store(:local, "family", won, is_heard: false)
   tab.click("New family")
-  expect tab.stored(:local, "family") == won
+  expect saved_text(tab) == won
   expect tab.is_visible("Fifty generations, and still useful")
 }
 
@@ -220,11 +220,11 @@ test "a click changes no game but the one that its tab was showing" {
   }
 
   // Another tab makes the same moves with family 5, whose rules would allow the last click too.
-  shown = tab.stored(:local, "family") else panic("the game wasn't saved")
+  shown = saved_text(tab) else panic("the game wasn't saved")
   other = shown.replace(`"seed":0`, `"seed":5`)
   tab.store(:local, "family", other, is_heard: false)
   tab.click(clicks[clicks.size - 1])
-  expect other != shown and tab.stored(:local, "family") == other
+  expect other != shown and saved_text(tab) == other
 
   // The tab catches up.
   after = tab.screen()
@@ -238,7 +238,7 @@ test "a yes is about the game that was showing when the question was asked" {
   other = save_after(9, :breeder, seed: 5)
   tab.store(:local, "family", other)
   tab.click("Start over")
-  expect tab.stored(:local, "family") == other and tab.is_visible("Generation 10 of 50")
+  expect saved_text(tab) == other and tab.is_visible("Generation 10 of 50")
 }
 
 // Holds a key for two seconds.
@@ -275,7 +275,7 @@ test "holding a key does just what one press does" {
     tab.focus(css(target))
     if is_held { hold(tab, key) } else { tab.press(key) }
     wait(1s)
-    tab.stored(:local, "family")
+    saved_text(tab)
   })
 
   expect saves[0] == saves[1]

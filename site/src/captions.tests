@@ -1,6 +1,7 @@
 import ./diary
 import ./family { Origin }
 import ./parts { PerPart, Shape, Wear, blueprint }
+import ./visit { won_game }
 
 fn copies_of(legs: parts.Error, wears: [parts.Wear]) -> Family {
   var family = Family(PerPart { ..blueprint, legs })
@@ -64,11 +65,10 @@ fn calls_it_perfect(text: Str) -> Bool {
   ["perfect", "exact", "true"].any(word => text.lower_ascii().contains(word))
 }
 
-const won_game: [u8] = embed "golden/won_game.json"
 const won_games_captions: [u8] = embed "golden/won_game_captions.txt"
 
 test "a saved album keeps its captions" {
-  game = diary.read(won_game.utf8_lossy())?.replay() else panic("the save wasn't loaded")
+  game = diary.read(won_game)?.replay() else panic("the save wasn't loaded")
   expect captions(game.shop.family).join("\n") == won_games_captions.utf8_lossy().trim()
 }
 

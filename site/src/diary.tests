@@ -2,6 +2,7 @@ import ./garden { Level }
 import ./gardener
 import ./parts { PerPart }
 import ./words
+import ./visit { won_game }
 
 fn played(generations: Int) -> (Diary, Game) {
   var game = Game(3)
@@ -14,13 +15,10 @@ test "a saved game comes back as it was" {
   expect read(json.encode(diary))?.replay() == game
 }
 
-// This game was played under the first release, and has rests, a spare and an elder's help. A save
-// is only moves, so if this fails, a change to the rules or the garden has rewritten players'
-// families.
-const won_game: [u8] = embed "golden/won_game.json"
-
+// A save is only moves, so if this fails, a change to the rules or the garden has rewritten
+// players' families.
 test "a save from the first release is still the same game" {
-  game = read(won_game.utf8_lossy())?.replay() else panic("the save wasn't loaded")
+  game = read(won_game)?.replay() else panic("the save wasn't loaded")
   expect (game.phase, game.blooms, game.shop.spares, game.deeds.size) == (:flourished, 1, 4, 143)
   expect game.robot(0).shape == PerPart { legs: 1, arm: -2, ruler: 4, eye: 4, body: -1 }
   expect game.robot(50).shape == PerPart { legs: -39, arm: 13, ruler: 1, eye: -16, body: 0 }

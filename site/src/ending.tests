@@ -1,5 +1,5 @@
 import test_tabs { css, wait }
-import ./visit { go_on, open_game }
+import ./visit { go_on, open_game, open_garden_for_parsnip }
 
 with test_tabs
 
@@ -48,10 +48,7 @@ test "the fiftieth garden is won with one bloom left, and lost if the last wilts
 }
 
 test "the ending counts an elder's help and a spare" {
-  tab = open_game(3)
-  tab.click("Rest Parsnip")
-  tab.click("Body by the factory")
-  for _ in 0..3 { go_on(tab) }
+  tab = open_garden_for_parsnip(in_fourth: "Body by the factory")
   tab.click("Pick the tomato: ask Parsnip")
   while not tab.is_visible("The garden has gone to seed") { go_on(tab) }
   expect tab.texts(css(".stats dd")) == ["13 of 21", "1", "1", "1 of 5"]

@@ -1,24 +1,12 @@
 import test_tabs { BrowserTab, css }
-import ./visit { go_on, open_game }
+import ./visit { go_on, open_game, open_garden_for_parsnip }
 
 with test_tabs
 
 fn blooms(tab: BrowserTab) -> Text? { tab.attribute(css(".blooms"), "aria-label") }
 
-// The fifth child misses the tomato and the strawberry. Parsnip has had a rest, and Dot is having
-// one.
-fn two_chores_left() -> BrowserTab {
-  tab = open_game(3)
-  tab.click("Rest Parsnip")
-  go_on(tab)
-  go_on(tab)
-  tab.click("Rest Dot")
-  go_on(tab)
-  tab
-}
-
 test "an elder who's asked does the chore, and is worn by it" {
-  tab = two_chores_left()
+  tab = open_garden_for_parsnip(in_fifth: "Rest Dot")
   expect tab.texts(css(".chore-near .offer"))
     == ["Too worn", "Ask", "Too worn", "Resting", "Too worn"]
   expect tab.texts(css(".tally")) == ["2 blooms will wilt for want of care."]
@@ -37,7 +25,7 @@ test "an elder who's asked does the chore, and is worn by it" {
 }
 
 test "a sound child wins back one bloom" {
-  tab = two_chores_left()
+  tab = open_garden_for_parsnip(in_fifth: "Rest Dot")
   go_on(tab)
   tab.click("Legs by the factory")
   tab.click("Work arm by the factory")

@@ -2,11 +2,9 @@ import test_tabs { BrowserTab, css }
 import ./game { Game }
 import ./gardener
 import ./parts { Kind }
-import ./visit { game_after, go_on, open_game, open_save, save_of, windows }
+import ./visit { game_after, go_on, open_game, open_save, save_of, saved_text, summary, windows }
 
 with test_tabs
-
-fn summary(tab: BrowserTab) -> Text { tab.texts(css(".summary p")).join("") }
 
 fn names(tab: BrowserTab) -> List<Text> { tab.texts(css(".prospect h3")) }
 
@@ -255,7 +253,7 @@ test "choosing a maker moves no choice, in any size of window" {
 
 test "looking ahead leaves no mark on the album, the register or the save" {
   tab = open_game()
-  before = tab.stored(:local, "family")
+  before = saved_text(tab)
   tab.click("Fennel's record")
   expect tab.texts(css(".part-tab b"))[1] == "0%"
   tab.click("Close")
@@ -264,7 +262,7 @@ test "looking ahead leaves no mark on the album, the register or the save" {
   expect tab.is_visible("Only the happy accidents (0)")
   tab.click("Register")
   expect tab.texts(css("tbody button")) == ["Mabel"]
-  expect tab.stored(:local, "family") == before and tab.stored_keys(:local) == ["family"]
+  expect saved_text(tab) == before and tab.stored_keys(:local) == ["family"]
   expect tab.is_disabled("Undo")
 }
 

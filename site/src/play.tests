@@ -1,21 +1,20 @@
 import test_tabs { BrowserTab, css, open_tab, wait }
 import ./gardener { Style }
-import ./visit { expect_copied_link, expect_words_to_fit, go_on, open_game, open_save, save_after }
+import ./visit {
+  expect_copied_link, expect_words_to_fit, go_on, open_game, open_save, save_after, saved_text,
+  summary,
+}
 
 with test_tabs
 
 const question = "Start family 271828?"
 
-fn summary(tab: BrowserTab) -> List<Text> { tab.texts(css(".summary p")) }
-
 fn childs_errors(tab: BrowserTab) -> List<Text> { tab.texts(css(".choice:has(:checked) .error")) }
-
-fn saved_text(tab: BrowserTab) -> Text? { tab.stored(:local, "family") }
 
 fn expect_start_of_271828(tab: BrowserTab) {
   expect tab.is_visible("Generation 1 of 50") and tab.is_visible("Planning Ratchet")
   expect tab.count(css(".bloom.open")) == 6 and tab.is_visible("5 spares left")
-  expect summary(tab) == ["Left alone: 12 of 12 chores."]
+  expect summary(tab) == "Left alone: 12 of 12 chores."
   expect childs_errors(tab) == ["−4%", "−1%", "+3%", "−4°", "0%"]
   tab.click("Mabel's record")
   expect tab.texts(css(".part-tab b")) == ["−2%", "−1%", "+3%", "−2°", "0%"]
@@ -76,7 +75,7 @@ test "leading zeros and other things in the address are ignored" {
   )
   tab = open_tab(address)
   expect tab.is_visible("Planning Dibber")
-  expect summary(tab) == ["Left alone: 11 of 12 chores. First miss in generation 4."]
+  expect summary(tab) == "Left alone: 11 of 12 chores. First miss in generation 4."
   tab.click("Album")
   expect_copied_link(tab, 7)
 }

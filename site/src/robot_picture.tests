@@ -3,7 +3,7 @@ import ./game { Game }
 import ./garden { Seed }
 import ./gardener
 import ./parts { Kind, PerPart }
-import ./visit { go_on, numbers, open_game, open_save, save_of }
+import ./visit { go_on, numbers, open_game, open_garden_for_parsnip, open_save, save_of }
 
 with test_tabs
 
@@ -78,9 +78,7 @@ test "the look ahead and its records draw each foretold robot with its own measu
 }
 
 test "a chore that an elder took over is drawn with the elder's limbs" {
-  tab = open_game(3)
-  tab.click("Rest Parsnip")
-  for _ in 0..3 { go_on(tab) }
+  tab = open_garden_for_parsnip()
   tab.click("Pick the tomato: ask Parsnip")
   expect measure(tab, ".scene-near") == line[1]
   for place in [".stand", ".scene-high", ".scene-low"] { expect measure(tab, place) == line[5] }

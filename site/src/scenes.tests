@@ -1,6 +1,6 @@
 import test_tabs { BrowserTab, css }
 import ./gardener { Style }
-import ./visit { go_on, numbers, open_game, windows }
+import ./visit { go_on, numbers, open_game, open_garden_for_parsnip, windows }
 
 with test_tabs
 
@@ -117,9 +117,7 @@ test "hands and crosses are inside their pictures, and misses show, in any size 
 }
 
 test "an elder's hand is drawn on the chore that it was asked to do, and on no other" {
-  tab = open_game(3)
-  tab.click("Rest Parsnip")
-  for _ in 0..3 { go_on(tab) }
+  tab = open_garden_for_parsnip()
   tab.click("Pick the strawberry: ask Parsnip")
   expect tab.texts(css(".verdict"))
     == ["Done by Thistle", "Thistle declines: 20 mm too close", "Done by Parsnip"]

@@ -1,6 +1,8 @@
 import test_tabs { BrowserTab, css }
 import ./gardener { Style }
-import ./visit { expect_copied_link, expect_words_to_fit, open_game, open_save, save_after }
+import ./visit {
+  expect_copied_link, expect_words_to_fit, open_game, open_save, save_after, won_game,
+}
 
 with test_tabs
 
@@ -30,10 +32,8 @@ test "both endings have the family's number and its link" {
   expect_copied_link(tab, 271828)
 }
 
-const won_game: [u8] = embed "golden/won_game.json"
-
 test "a game that was won before there were links has one too" {
-  tab = open_save(won_game.utf8_lossy())
+  tab = open_save(won_game)
   expect tab.is_visible("Fifty generations, and still useful")
   expect_copied_link(tab, 3)
 }

@@ -1,4 +1,4 @@
-// Ways for the page tests to open a game, and to move it on.
+// What the tests share: saved games, and ways to open one, move it on and read it back.
 import json
 import test_tabs { BrowserTab, css, open_blank_tab, wait }
 import ./game { Game, Move }
@@ -17,6 +17,26 @@ pub fn open_save(save: Str) -> BrowserTab {
   tab.visit("/")
   tab
 }
+
+// Family 0's fifth garden, where the child misses the tomato and the strawberry. Parsnip rested in
+// generation 4, and so can take over either. The clicks are added to those generations' plans.
+pub fn open_garden_for_parsnip(in_fourth: Str? = none, in_fifth: Str? = none) -> BrowserTab {
+  tab = open_game(3)
+  tab.click("Rest Parsnip")
+  if in_fourth is some(target) { tab.click(target) }
+  go_on(tab)
+  go_on(tab)
+  if in_fifth is some(target) { tab.click(target) }
+  go_on(tab)
+  tab
+}
+
+pub fn saved_text(tab: BrowserTab) -> Text? { tab.stored(:local, "family") }
+
+// Family 3, as it was played and won under the first release. It has rests, a spare and an elder's
+// help.
+pub const won_game = won_games_bytes.utf8_lossy()
+const won_games_bytes: [u8] = embed "golden/won_game.json"
 
 // What the browser keeps of a game.
 pub fn save_after(generations: Int, style: gardener.Style, seed: Seed = 0) -> Text {
@@ -39,6 +59,9 @@ pub fn go_on(tab: BrowserTab) {
   tab.click(css(".go-on"))
   wait(1s)
 }
+
+// The look ahead's summary.
+pub fn summary(tab: BrowserTab) -> Text { tab.texts(css(".summary p")).join("\n") }
 
 // The screen has this family's number, and Copy link gives its link.
 pub fn expect_copied_link(tab: BrowserTab, seed: Int) {
