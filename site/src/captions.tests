@@ -52,6 +52,21 @@ test "even fifty robots that are just alike have few repeats" {
     }
 }
 
+test "robots that have used up their lines get numbered ones, in turn" {
+  expect captions(copies_of(5, List.filled(50, Wear(0))))[20..=24] == [
+    "Could pass for the blueprint, in poor light.",
+    "The best of 21 attempts, it says.",
+    "Gets all 22 of its ancestors' names wrong.",
+    "Answers to no. 23, eventually.",
+    "Comes after 24 robots, which explains a lot.",
+  ]
+  expect captions(copies_of(0, List.filled(50, Wear(0))))[19..=21] == [
+    "Fits the overalls exactly.",
+    "Perfect, and knows it.",
+    "Perfect, after 21 generations of practice.",
+  ]
+}
+
 // Whether a line has a word that speaks of a fault, or of being only nearly right.
 pub fn hints_at_a_fault(text: Str) -> Bool {
   hints = [

@@ -1,5 +1,5 @@
 import test_tabs { css, wait }
-import ./visit { go_on, open_game, open_garden_for_parsnip }
+import ./visit { go_on, open_game, open_garden_for_parsnip, open_save, won_game }
 
 with test_tabs
 
@@ -36,6 +36,16 @@ test "the fiftieth generation wins the game" {
   expect tab.count(css(".group .robot")) == 51
   tab.click("Open the album")
   expect tab.count(css(".photo")) == 51
+}
+
+test "a win names the founder and the last child, counts the whole game, and has no Try again" {
+  tab = open_save(won_game)
+  expect tab.texts(css(".epilogue p"))
+    == ["Mabel wouldn't recognize Tinker, but would be proud all the same."]
+  expect tab.texts(css(".stats dt"))
+    == ["Chores done unaided", "Taken over by elders", "Happy accidents", "Spares used"]
+  expect tab.texts(css(".stats dd")) == ["142 of 150", "1", "3", "1 of 5"]
+  expect tab.texts(css(".ending button")) == ["Open the album", "Start a new family", "Copy link"]
 }
 
 test "the fiftieth garden is won with one bloom left, and lost if the last wilts there" {

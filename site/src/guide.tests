@@ -1,5 +1,5 @@
 import test_tabs { css, wait }
-import ./visit { open_game }
+import ./visit { open_game, open_won_workshop }
 
 with test_tabs
 
@@ -8,6 +8,13 @@ test "the advice starts with the story, and then announces each chapter ahead of
   expect open_game(5, :breeder).texts(css(".advice b")) == ["The Kitchen Beds"]
   expect open_game(6, :breeder).texts(css(".advice b")) == ["Coming soon: The Orchard"]
   expect open_game(49, :breeder).texts(css(".advice b")) == ["The Night Garden"]
+}
+
+test "the tip that announces a chapter says what to breed for" {
+  expect open_won_workshop(17).texts(css(".advice > *")) == [
+    "Coming soon: The Lily Pond",
+    "The work drifts out over the water, so breed for a long arm.",
+  ]
 }
 
 test "the help says how a game is won and how it's lost" {

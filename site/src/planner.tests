@@ -1,5 +1,5 @@
 import test_tabs { BrowserTab, css, wait }
-import ./visit { game_after, go_on, open_game, windows }
+import ./visit { game_after, go_on, open_game, open_save, save_after, windows }
 
 with test_tabs
 
@@ -205,6 +205,29 @@ test "each maker's dots show what its limb would reach, along with the other lim
   expect dots(tab, :legs) == ["●●●", "●●●", "○●●", "○●●", "○●●", "●●●"]
   tab.click("Legs by the factory")
   expect dots(tab, :arm) == ["●●●", "●●●", "●●●", "●●●", "●○●", "●●●"]
+}
+
+// A choice's stars, its tooltip and its spoken description.
+fn remarks(tab: BrowserTab, label: Str) -> (Int, Text?, Text?) {
+  choice = ".choice:has([aria-label='{label}'])"
+  (
+    tab.count(css("{choice} .sparkle")),
+    tab.attribute(css(choice), "data-tip"),
+    tab.attribute(label, "aria-description"),
+  )
+}
+
+test "a starred choice says that its errors cancel" {
+  expect remarks(open_game(1), "Work arm by Parsnip")
+    == (1, "Its errors cancel!", "0%. Scores 10 of 12. Its errors cancel!")
+}
+
+test "a starred choice that's disabled keeps its star, and says why it's disabled" {
+  tab = open_save(save_after(4, :careless, seed: 271828))
+  expect tab.is_disabled("Ruler arm by Pip")
+  expect remarks(tab, "Ruler arm by Pip") == (1, too_worn, "0%. {too_worn}")
+  tab.click("Rest Pip")
+  expect remarks(tab, "Ruler arm by Pip") == (1, "Resting", "0%. Resting")
 }
 
 test "a double click on Build builds one child, and doesn't skip the garden" {

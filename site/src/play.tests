@@ -245,6 +245,14 @@ test "after a link with extra slashes, a reload keeps a new family" {
   expect drawn != ["Family 7"] and tab.texts(css(".sharing b")) == drawn
 }
 
+test "a link under a folder leaves just the folder in the address, and in Copy link" {
+  tab = open_tab(with_slashes("//robots/?from=mail&family=007#top"))
+  tab.click("Album")
+  expect tab.is_visible("Family 7") and tab.address() == "/robots/"
+  tab.click("Copy link")
+  expect tab.copied() == "https://page.test/robots/?family=7"
+}
+
 test "a link with a doubled slash stays declined, and a bad one's message stays dismissed" {
   tab = open_game(3)
   tab.visit(with_slashes("//?family=7"))

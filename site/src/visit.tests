@@ -1,6 +1,7 @@
 // What the tests share: saved games, and ways to open one, move it on and read it back.
 import json
 import test_tabs { BrowserTab, css, open_blank_tab, wait }
+import ./diary
 import ./game { Game, Move }
 import ./garden { Seed }
 import ./gardener
@@ -37,6 +38,12 @@ pub fn saved_text(tab: BrowserTab) -> Text? { tab.stored(:local, "family") }
 // help.
 pub const won_game = won_games_bytes.utf8_lossy()
 const won_games_bytes: [u8] = embed "golden/won_game.json"
+
+pub fn open_won_workshop(generation: Int) -> BrowserTab {
+  var won = diary.read(won_game) else panic("the save wasn't loaded")
+  won.rewind_to(generation)
+  open_save(json.encode(won))
+}
 
 // What the browser keeps of a game.
 pub fn save_after(generations: Int, style: gardener.Style, seed: Seed = 0) -> Text {
