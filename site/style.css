@@ -1,5 +1,38 @@
 @import "stet/look";
 
+/* Tailwind is here only for @custom-variant, so it brings no reset, no classes and an empty theme. */
+@import "tailwindcss/theme.css" layer(theme);
+@theme { --*: initial; }
+
+/* The layouts, from the widest down. Each also applies to the narrower ones. Any style sheet can
+   write `@variant phone { … }`, or `@variant not-phone { … }` for the wider windows.
+
+   A layout begins at a width in em, so that a larger font gets the layout of a narrower window. Its
+   font-sizes go under its name with `-text`, which is the same width in px at the usual 16 px font,
+   so that a larger font never picks a smaller size. */
+
+/* The board's columns are tight, so what's in them is stacked. */
+@custom-variant compact (@media (width <= 78.75em));
+@custom-variant compact-text (@media (width <= 1260px));
+
+/* The page has one column, and Build floats over the window's foot. */
+@custom-variant narrow (@media (width < 62.5em));
+@custom-variant narrow-text (@media (width < 1000px));
+
+/* A row's label goes above its choices, and the look ahead has two cards to a row. */
+@custom-variant tablet (@media (width <= 51.25em));
+@custom-variant tablet-text (@media (width <= 820px));
+
+/* The flip book and a record have their picture on top. */
+@custom-variant small-tablet (@media (width <= 43.75em));
+
+/* Padding shrinks, and choices are tall enough for a finger. */
+@custom-variant phone (@media (width <= 40em));
+@custom-variant phone-text (@media (width <= 640px));
+
+/* The look ahead has one card to a row. */
+@custom-variant small-phone (@media (width <= 22em));
+
 @palette { color: #3d7a44; gray: warm }
 
 :root {
@@ -71,23 +104,21 @@ dialog { border: 2px solid var(--ink); border-radius: 1rem; background: var(--sh
 [data-longest] > *, [data-longest]::after { grid-area: 1 / 1; }
 [data-longest]::after { content: attr(data-longest); visibility: hidden; }
 
-/* In every style sheet, a layout changes at a width in em, so that a larger font gets the layout of
-   a narrower window. A font-size changes at a width in px, so that a larger font never picks a
-   smaller one. */
-
 /* At 16 px, from 1024 by 640 up, the verdicts, the limbs' choices and Build all fit in the window. */
-@media (62.5em <= width <= 78.75em) {
-  .masthead { column-gap: 1rem; }
-  .play { grid-template-columns: 14rem minmax(0, 1fr); }
-  .board-row { grid-template-columns: 9rem repeat(var(--makers), minmax(0, 1fr)) 9.5rem; }
+@variant compact {
+  @variant not-narrow {
+    .masthead { column-gap: 1rem; }
+    .play { grid-template-columns: 14rem minmax(0, 1fr); }
+    .board-row { grid-template-columns: 9rem repeat(var(--makers), minmax(0, 1fr)) 9.5rem; }
+  }
 }
 
-@media (width < 62.5em) {
+@variant narrow {
   .tools { margin-inline-start: auto; }
   .play { grid-template: "nursery" "scenes" "board" / minmax(0, 1fr); }
 }
 
-@media (max-width: 51.25em) {
+@variant tablet {
   .page { padding-inline: 0.5rem; }
   .board { padding-inline: 0.5rem; }
   .board-row { grid-template-columns: repeat(var(--makers), minmax(0, 1fr)); gap: 3px; }
@@ -95,10 +126,16 @@ dialog { border: 2px solid var(--ink); border-radius: 1rem; background: var(--sh
   .board-label { display: flex; flex-wrap: wrap; align-items: baseline; gap: 0 0.5rem; }
 }
 
-@media (1000px <= width <= 1260px) {
-  .masthead h1 { font-size: 1.25rem; }
+@variant compact-text {
+  @variant not-narrow-text {
+    .masthead h1 { font-size: 1.25rem; }
+  }
 }
 
-@media (max-width: 820px) {
+@variant tablet-text {
   .masthead h1 { font-size: clamp(1.2rem, 6vw, 1.6rem); }
 }
+
+/* These classes have no style, and the tests find things by them. The build warns of any class
+   that no sheet names. */
+.chart-legs, .chore-near, .work {}

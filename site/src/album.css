@@ -51,7 +51,7 @@
 .controls button { width: 7.5rem; }
 .charts { display: grid; grid-template-columns: repeat(auto-fit, minmax(8.5rem, 1fr)); gap: 0.6rem; }
 
-@media (max-width: 43.75em) {
+@variant small-tablet {
   .flip-book { grid-template-columns: minmax(0, 1fr); }
   .leaf { grid-row: auto; justify-self: center; width: 13rem; }
 }

@@ -27,23 +27,25 @@
 .crate { fill: #dcb47c; stroke: var(--ink); stroke-width: 1.5; stroke-linejoin: round; }
 .cog { fill: #d5dade; stroke: #7d868e; stroke-width: 5; stroke-dasharray: 4 3.85; paint-order: stroke; }
 
-@media (max-width: 78.75em) {
+@variant compact {
   .faults { flex-direction: column; }
 }
 
-@media (width >= 62.5em) and (max-height: 43.75em) {
-  .sitting, .spares svg { width: min(100%, 3.4rem); }
+@variant not-narrow {
+  @media (height <= 43.75em) {
+    .sitting, .spares svg { width: min(100%, 3.4rem); }
+  }
 }
 
-@media (max-width: 40em) {
+@variant phone {
   .rest { padding: 0 0.3rem; }
 }
 
-@media (max-width: 1260px) {
+@variant compact-text {
   .ancestor { font-size: 0.76rem; }
 }
 
-@media (max-width: 640px) {
+@variant phone-text {
   .ancestor { font-size: 0.66rem; }
   .ancestor small, .rest { font-size: 0.66rem; }
 }

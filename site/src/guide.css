@@ -7,10 +7,10 @@
 .help p, .help ul { margin: 0.4rem 0 0; }
 .help > button { margin-top: 1rem; }
 
-@media (max-width: 78.75em) {
+@variant compact {
   .advice { grid-column: 1 / -1; }
 }
 
-@media (max-width: 1260px) {
+@variant compact-text {
   .advice { font-size: 0.82rem; }
 }

@@ -6,11 +6,11 @@ button.offer:hover { background: var(--gold); }
 .settled { grid-column: 2 / -1; display: flex; align-items: center; gap: 0.4rem; margin: 0; padding-inline: 0.8rem; background: #e8f2dc; }
 .tally { margin: 0.7rem 0 0; font-family: var(--font-heading); font-size: 1.25rem; font-style: italic; text-align: center; outline: none; }
 
-@media (max-width: 51.25em) {
+@variant tablet {
   .settled { grid-column: 1 / -1; }
   .excuse { padding: 0; }
 }
 
-@media (max-width: 820px) {
+@variant tablet-text {
   .excuse { font-size: 0.62rem; }
 }

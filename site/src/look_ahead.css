@@ -59,27 +59,27 @@
 .never-born { display: grid; place-content: center; margin: 0; border: 2px dashed var(--rule); border-radius: 0.7rem; color: var(--faint-ink); font-size: 0.85rem; }
 
 /* Build floats over the foot of a narrow window. */
-@media (width < 62.5em) {
+@variant narrow {
   .look-ahead { margin-bottom: 4rem; scroll-margin-bottom: 4.5rem; }
 }
 
-@media (max-width: 51.25em) {
+@variant tablet {
   .summary { grid-template-columns: 1fr auto; align-content: center; align-items: center; gap: 0.5rem; padding-block: 0.2rem; }
   .summary p { align-items: center; }
   .look-ahead { padding-inline: 0.5rem; }
   .prospects { grid-template-columns: repeat(2, minmax(0, 1fr)); gap: 0.3rem; }
 }
 
-@media (max-width: 40em) {
+@variant phone {
   .prospect { column-gap: 0.25rem; padding-inline: 0.25rem; }
   .prospect header { display: grid; justify-content: start; }
 }
 
 /* Side by side, some cards' words would wrap, and the page's height would change with the plan. */
-@media (max-width: 22em) {
+@variant small-phone {
   .prospects { grid-template-columns: minmax(0, 1fr); }
 }
 
-@media (max-width: 640px) {
+@variant phone-text {
   .prospect { font-size: 0.7rem; }
 }

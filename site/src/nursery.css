@@ -28,11 +28,11 @@
 .go-on { position: sticky; bottom: 0.5rem; min-height: 3rem; margin-top: auto; font-size: 1.1rem; }
 
 /* In a short window the child is drawn smaller, which leaves room for the advice above Build. */
-@media (width >= 62.5em) {
+@variant not-narrow {
   .stand :global(svg) { max-height: calc(max(8rem, 100vh - 31rem) - var(--warning-height, 0rem)); }
 }
 
-@media (width < 62.5em) {
+@variant narrow {
   .nursery { display: grid; grid-template-columns: minmax(0, 8.5rem) 1fr; align-items: center; }
 
   /* The board is below these words, so they have to wrap alike for every plan. */
@@ -41,11 +41,11 @@
   .go-on { position: fixed; inset: auto 0.75rem 0.75rem; z-index: 3; max-width: 24rem; margin-inline: auto; box-shadow: 0 3px 12px #33291f66; }
 }
 
-@media (max-width: 1260px) {
+@variant compact-text {
   .about { font-size: 0.82rem; }
   .about h2 { font-size: 1.2rem; }
 }
 
-@media (width < 1000px) {
+@variant narrow-text {
   .happy { font-size: 0.7rem; }
 }

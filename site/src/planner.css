@@ -42,12 +42,12 @@
 .breakdown dd { margin: 0; font-size: 0.85rem; }
 .spare { margin: 0; color: var(--faint-ink); font-size: 0.8rem; text-align: center; }
 
-@media (max-width: 78.75em) {
+@variant compact {
   .choice { flex-direction: column; gap: 1px; }
   .part:is(.part-legs, .part-arm) .choice { height: 2.9rem; }
 }
 
-@media (max-width: 51.25em) {
+@variant tablet {
   /* The row's label is just above its choices. */
   .sparkle { top: -0.3rem; }
 
@@ -57,19 +57,19 @@
   .spare { text-align: end; }
 }
 
-@media (max-width: 40em) {
+@variant phone {
   .choice { height: 2.75rem; }
 }
 
-@media (max-width: 1260px) {
+@variant compact-text {
   .reason { font-size: 0.7rem; }
 }
 
-@media (max-width: 820px) {
+@variant tablet-text {
   .breakdown dd { font-size: 0.75rem; }
 }
 
-@media (max-width: 640px) {
+@variant phone-text {
   .choice { font-size: 0.82rem; }
   .reason { font-size: 0.66rem; }
 }

@@ -35,7 +35,7 @@
 .trail :global(.tree-arrow) { --depth: 0; margin-inline-start: var(--trail-indent); }
 .trail :global(.tree-text), .trail :global(.tree-label) { white-space: normal; }
 
-@media (max-width: 43.75em) {
+@variant small-tablet {
   .record { grid-template-columns: minmax(0, 1fr); align-content: start; gap: 0.5rem; height: calc(100dvh - 1rem); padding: 0.8rem; }
   .photo { width: 9rem; }
   .sitter p { min-height: 0; }

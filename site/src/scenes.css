@@ -36,17 +36,19 @@ figcaption { display: grid; align-content: start; margin: 0; padding: 0.3rem 0.7
 @keyframes reach-out { from { transform: rotate(80deg); } }
 @keyframes burst { from { scale: 0.3; opacity: 0; } }
 
-@media (width < 62.5em) {
+@variant narrow {
   .scenes { gap: 0.3rem; }
   .scene > svg { height: auto; max-height: 13rem; aspect-ratio: 1.1; }
 }
 
 /* The scenes stay in sight while the choices scroll under them. */
-@media (width < 62.5em) and (min-height: 40em) {
-  .scenes { position: sticky; top: 0; z-index: 2; margin-block: -0.3rem; padding-block: 0.3rem; background: var(--paper); }
+@variant narrow {
+  @media (height >= 40em) {
+    .scenes { position: sticky; top: 0; z-index: 2; margin-block: -0.3rem; padding-block: 0.3rem; background: var(--paper); }
+  }
 }
 
-@media (max-width: 40em) {
+@variant phone {
   .scene { border-radius: 0.7rem; }
   figcaption { padding: 0.2rem 0.3rem; }
 
@@ -54,7 +56,7 @@ figcaption { display: grid; align-content: start; margin: 0; padding: 0.3rem 0.7
   .verdict { min-height: 2.5em; }
 }
 
-@media (max-width: 640px) {
+@variant phone-text {
   figcaption { font-size: 0.66rem; }
   .verdict { font-size: 0.68rem; }
 }
