@@ -44,6 +44,10 @@
   --rust: #b0431f;
   --moss: #2f6e39;
   --gold: #f4c542;
+  --trouble-tint: #fde6dc;
+  --calm-tint: #e8f2dc;
+  --highlight-tint: #fdeeb5;
+  --portrait-tint: #fdf0c8;
   --font-heading: "Iowan Old Style", "Palatino Linotype", Palatino, Georgia, "Liberation Serif", serif;
 }
 
@@ -57,7 +61,8 @@
 html, body, .page { background: var(--paper); color: var(--ink); }
 h2, h3 { font-family: var(--font-heading); }
 
-dialog { border: 2px solid var(--ink); border-radius: 1rem; background: var(--sheet); color: var(--ink); }
+.panel, dialog { border: 2px solid var(--ink); border-radius: 1rem; background: var(--sheet); }
+dialog { color: var(--ink); }
 
 .page { display: grid; grid-template-columns: minmax(0, 1fr); gap: 0.7rem; max-width: 88rem; margin: auto; padding: 0.7rem 1rem 1rem; }
 
@@ -89,9 +94,6 @@ dialog { border: 2px solid var(--ink); border-radius: 1rem; background: var(--sh
   gap: 5px;
   min-height: 24.6rem;
   padding: 0.5rem 0.9rem 0.75rem;
-  border: 2px solid var(--ink);
-  border-radius: 1rem;
-  background: var(--sheet);
 }
 .board-row { display: grid; grid-template-columns: 11rem repeat(var(--makers), minmax(0, 1fr)) 10.5rem; align-items: center; gap: 5px; }
 .board-label { display: grid; align-self: center; line-height: 1.2; }

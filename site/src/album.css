@@ -31,7 +31,7 @@
 /* A strip of tape holds each photograph to the page. */
 .photo::before { content: ""; position: absolute; top: -0.55rem; width: 3.6rem; height: 1.1rem; background: #e6d39ab0; rotate: -3deg; }
 
-.sticker { margin-top: auto; padding: 0.2rem 0.45rem; border-radius: 0.5rem; background: #fdeeb5; font-size: 0.72rem; font-weight: 700; }
+.sticker { margin-top: auto; padding: 0.2rem 0.45rem; border-radius: 0.5rem; background: var(--highlight-tint); font-size: 0.72rem; font-weight: 700; }
 
 .flip-book {
   display: grid;
@@ -39,9 +39,6 @@
   align-items: center;
   gap: 0.4rem 1.2rem;
   padding: 0.75rem;
-  border: 2px solid var(--ink);
-  border-radius: 1rem;
-  background: var(--sheet);
 }
 .flip-book > small { color: var(--faint-ink); }
 .leaf { grid-row: span 3; border-radius: 0.6rem; overflow: hidden; }

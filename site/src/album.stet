@@ -87,7 +87,7 @@ view FlipBook() {
     @is_playing = false
   }
 
-  <div class="flip-book">
+  <div class="flip-book panel">
     <div class="leaf">
       <span class="print {garden.chapter_of(@shown).name}">
         <Portrait robot={play.figure_of(play.game.robot(@shown))} label={play.names[@shown]}/>

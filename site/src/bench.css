@@ -3,7 +3,7 @@
 .ancestor { display: flex; flex-direction: column; align-items: center; gap: 3px; min-width: 0; font-size: 0.85rem; }
 .sitting, .spares svg { width: min(100%, 4.6rem); }
 .sitting { padding: 0; border-radius: 0.5rem; }
-.sitting:hover { background: #fdf0c8; }
+.sitting:hover { background: var(--portrait-tint); }
 .ancestor small { color: var(--faint-ink); font-size: 0.75rem; text-align: center; }
 
 /* A tag's padding gives way if its name needs the room. */

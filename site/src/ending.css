@@ -1,4 +1,4 @@
-.ending { border: 2px solid var(--ink); border-radius: 1rem; background: var(--sheet); overflow: hidden; }
+.ending { overflow: hidden; }
 .group { display: block; width: 100%; border-bottom: 2px solid var(--ink); }
 .lawn { fill: var(--ground); }
 

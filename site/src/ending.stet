@@ -16,7 +16,7 @@ pub view Ending(on.open_album) {
   live is_won = play.game.phase == :flourished
   live retry_from = garden.chapter_of(@last - least_rewind).first_generation()
 
-  <section class="ending">
+  <section class="ending panel">
     <GroupPhoto/>
     <div class="epilogue">
       <h2>

@@ -1,4 +1,4 @@
-.advice { display: grid; gap: 0.15rem; margin: 0; padding: 0.55rem 0.7rem; border-radius: 0.6rem; background: #e8f2dc; font-size: 0.88rem; line-height: 1.35; }
+.advice { display: grid; gap: 0.15rem; margin: 0; padding: 0.55rem 0.7rem; border-radius: 0.6rem; background: var(--calm-tint); font-size: 0.88rem; line-height: 1.35; }
 .advice b { font-family: var(--font-heading); font-size: 1.2em; }
 
 .help { width: min(48rem, 100vw - 1rem); max-width: none; }

@@ -9,7 +9,7 @@ import ./words
 pub view Helpers() {
   live is_alone = play.game.own_chores(play.game.generation()) == Level.all.size
 
-  <section class="board" aria-label="Helpers" style.--makers={play.game.bench().size + 1}>
+  <section class="board panel" aria-label="Helpers" style.--makers={play.game.bench().size + 1}>
     <Bench>
       if @is_alone {
         <h2>"The family looks on"</h2>

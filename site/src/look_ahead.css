@@ -1,5 +1,5 @@
-.summary { display: grid; align-content: space-between; gap: 0.2rem; padding: 0.45rem 0.55rem; border-radius: 0.6rem; background: #e8f2dc; font-size: 0.82rem; line-height: 1.25; }
-.summary.troubled { background: #fde6dc; }
+.summary { display: grid; align-content: space-between; gap: 0.2rem; padding: 0.45rem 0.55rem; border-radius: 0.6rem; background: var(--calm-tint); font-size: 0.82rem; line-height: 1.25; }
+.summary.troubled { background: var(--trouble-tint); }
 .summary p { margin: 0; }
 
 /* Some of the summary is bold, so its room is measured in bold. */
@@ -7,7 +7,7 @@
 
 .summary .link { display: flex; align-items: center; justify-self: start; gap: 0.25rem; min-height: 1.5rem; font-size: inherit; }
 
-.look-ahead { margin-top: 0.7rem; padding: 0.5rem 0.9rem 0.9rem; border: 2px solid var(--ink); border-radius: 1rem; background: var(--sheet); }
+.look-ahead { margin-top: 0.7rem; padding: 0.5rem 0.9rem 0.9rem; }
 .look-ahead header { display: flex; flex-wrap: wrap; align-items: baseline; gap: 0 0.6rem; }
 .look-ahead h2 { margin: 0; font-size: 1.2rem; }
 .look-ahead small { color: var(--faint-ink); font-size: 0.75rem; }
@@ -31,7 +31,7 @@
 .prospect header { justify-content: space-between; }
 .prospect h3 { margin: 0; font-size: 1.05rem; }
 
-.likeness { display: grid; align-content: end; border-radius: 0.5rem; background: #fdf0c8; text-align: center; }
+.likeness { display: grid; align-content: end; border-radius: 0.5rem; background: var(--portrait-tint); text-align: center; }
 .likeness.on-paper { background: #dcebf5; }
 .likeness button { position: static; display: block; padding: 0; border-radius: 0.5rem; }
 
@@ -51,7 +51,7 @@
 .tasks li { display: grid; grid-template-columns: auto 1fr; align-items: center; gap: 0 0.3rem; margin: 0; padding: 0.1rem 0.3rem; border-radius: 0.4rem; }
 .tasks :global(svg) { grid-row: span 2; color: var(--moss); }
 .tasks b { color: var(--moss); font-weight: 400; }
-.tasks .miss { background: #fde6dc; }
+.tasks .miss { background: var(--trouble-tint); }
 .miss b, .miss :global(svg), .blooms-left.miss { color: var(--rust); font-weight: 700; }
 
 .blooms-left { display: flex; align-items: center; gap: 0.3rem; margin: 0; padding-inline: 0.3rem; }

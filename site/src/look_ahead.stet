@@ -36,7 +36,7 @@ pub view Summary() {
 pub view LookAhead() {
   ahead = play.ahead else return
 
-  <section class="look-ahead" id="look-ahead" tabindex="-1" aria-label="The look ahead">
+  <section class="look-ahead panel" id="look-ahead" tabindex="-1" aria-label="The look ahead">
     <header>
       <h2>"If the family is left alone"</h2>
       <small>"Each parent builds every part. Open a robot to trace its errors."</small>

@@ -4,12 +4,9 @@
   flex-direction: column;
   gap: 0.75rem;
   padding: 0.75rem;
-  border: 2px solid var(--ink);
-  border-radius: 1rem;
-  background: var(--sheet);
 }
 
-.stand { position: relative; border-radius: 0.6rem; background: linear-gradient(#fdf0c8 93%, #b9d58b 93%); overflow: hidden; }
+.stand { position: relative; border-radius: 0.6rem; background: linear-gradient(var(--portrait-tint) 93%, #b9d58b 93%); overflow: hidden; }
 
 /* A child that's only planned stands on graph paper. */
 .on-paper {
@@ -24,7 +21,7 @@
 .about p { margin: 0; }
 .about .link { justify-self: start; }
 .caption { font-family: var(--font-heading); font-size: 1.25em; font-style: italic; }
-.happy { position: absolute; inset: 0 0 auto; margin: 0; padding: 0.25rem 0.4rem; background: #fdeeb5; font-size: 0.85rem; font-weight: 700; line-height: 1.2; text-align: center; }
+.happy { position: absolute; inset: 0 0 auto; margin: 0; padding: 0.25rem 0.4rem; background: var(--highlight-tint); font-size: 0.85rem; font-weight: 700; line-height: 1.2; text-align: center; }
 .go-on { position: sticky; bottom: 0.5rem; min-height: 3rem; margin-top: auto; font-size: 1.1rem; }
 
 /* In a short window the child is drawn smaller, which leaves room for the advice above Build. */

@@ -10,7 +10,7 @@ import ./words { measurement, signed }
 pub view Nursery() {
   live happy = play.game.shop.family.happy_accidents(play.child)
 
-  <aside class="nursery">
+  <aside class="nursery panel">
     <div class="stand" class.on-paper={play.is_planning}>
       <Portrait robot={play.figure_of(play.child)} label={play.childs_name}/>
       if not @happy.is_empty() {

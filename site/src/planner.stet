@@ -10,7 +10,7 @@ import ./words { measurement, signed }
 import ./workshop { Maker, Objection }
 
 pub view Planner() {
-  <section class="board" aria-label="Makers" style.--makers={play.game.bench().size + 1}>
+  <section class="board panel" aria-label="Makers" style.--makers={play.game.bench().size + 1}>
     <Bench>
       <h2>"Who builds each part?"</h2>
       <small>"Each figure is how far that maker's part would be from the blueprint."</small>

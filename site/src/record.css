@@ -12,7 +12,7 @@
 .sitter h2, .sitter p { margin: 0; }
 .sitter h2 { font-size: 1.6rem; }
 .sitter p { min-height: 3.2em; font-family: var(--font-heading); font-size: 1.1rem; font-style: italic; line-height: 1.3; }
-.photo { width: 100%; border-radius: 0.6rem; background: linear-gradient(#fdf0c8 93%, #b9d58b 93%); }
+.photo { width: 100%; border-radius: 0.6rem; background: linear-gradient(var(--portrait-tint) 93%, #b9d58b 93%); }
 .photo.on-paper { background: #dcebf5; }
 .sitter .unbuilt { color: var(--rust); font-style: normal; font-weight: 700; }
 

@@ -56,7 +56,7 @@ pub view Register() {
     on.query: @query = value,
   )
 
-  <div class="register">
+  <div class="register panel">
     <data_table.Table table={@table} label="Every part and its maker" style.max-height="80dvh">
       view cell(row, field) {
         if Kind.from_name(field) is some(kind) {

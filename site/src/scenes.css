@@ -1,11 +1,11 @@
 .scenes { grid-area: scenes; display: grid; grid-template-columns: repeat(3, minmax(0, 1fr)); gap: 0.7rem; }
 
-.scene { display: grid; grid-template-rows: auto 1fr; margin: 0; border: 2px solid var(--ink); border-radius: 1rem; background: var(--sheet); overflow: hidden; }
+.scene { display: grid; grid-template-rows: auto 1fr; margin: 0; overflow: hidden; }
 .scene > svg { display: block; width: 100%; height: clamp(var(--least-scene, 10rem), 100vh - 37.5rem, 19rem); }
 
 figcaption { display: grid; align-content: start; margin: 0; padding: 0.3rem 0.7rem; border-top: 2px solid var(--ink); color: var(--ink); font-size: 0.88rem; line-height: 1.25; }
 .verdict { display: flex; align-items: center; gap: 0.2rem; color: var(--moss); font-size: 0.82rem; }
-.missed figcaption { background: #fde6dc; }
+.missed figcaption { background: var(--trouble-tint); }
 .missed .verdict { color: var(--rust); font-weight: 700; }
 
 .ring { fill: none; }

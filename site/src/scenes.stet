@@ -29,7 +29,11 @@ view Scene(level: Level) {
   live is_within = @verdict == :within
   live frame = @drawn.frame_for(@chore.work)
 
-  <figure class="scene scene-{level.name}" class.missed={not @is_within} class.done={@is_done}>
+  <figure
+    class="scene scene-{level.name} panel"
+    class.missed={not @is_within}
+    class.done={@is_done}
+  >
     <svg
       viewBox="{@frame.left} {@frame.top} {@frame.width} {@frame.height}"
       preserveAspectRatio="xMidYMax meet"
