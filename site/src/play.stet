@@ -117,62 +117,55 @@ pub fn undo() {
   if save(@saved.value, changed) and undone is some(:build(plan)) { @draft = plan }
 }
 
+// Puts another diary in the place of the one that's showing, and asks first if that has any moves.
+fn replace_if_sure(changed: Diary, question: Str, detail: Str, accept: Str = "Start over") {
+  shown = copy @saved.value
+  is_sure = shown.moves.is_empty()
+    or await dialog.confirm(question, detail: detail, accept: accept, is_destructive: true)
+  if is_sure { save(shown, changed) }
+}
+
 pub action rewind_to(generation: Int) {
   skip if running
 
-  shown = copy @saved.value
-  is_sure = await dialog.confirm(
-    "Go back to generation {generation}?",
-    detail: "Generations {generation} to {@game.youngest()} will be gone from the album for good.",
-    accept: "Go back",
-    is_destructive: true,
-  )
-  if not is_sure { return }
-
-  var changed = copy shown
+  var changed = copy @saved.value
   changed.rewind_to(generation)
-  save(shown, changed)
+  await replace_if_sure(
+    changed,
+    "Go back to generation {generation}?",
+    "Generations {generation} to {@game.youngest()} will be gone from the album for good.",
+    accept: "Go back",
+  )
 }
 
 pub action start_over() {
   skip if running
 
-  shown = copy @saved.value
-  if not shown.moves.is_empty() {
-    detail = "This family and its album will be gone for good."
-    is_sure = await dialog.confirm(
-      "Start a new family?",
-      detail: detail,
-      accept: "Start over",
-      is_destructive: true,
-    )
-    if not is_sure { return }
-  }
+  await replace_if_sure(
+    Diary(any_seed()),
+    "Start a new family?",
+    "This family and its album will be gone for good.",
+  )
+}
 
-  save(shown, Diary(any_seed()))
+// Starts this family, unless it's already under way. One with no moves is started anyway, since a
+// first visit's family isn't saved yet.
+pub fn switch_to(seed: Seed) {
+  if @game.seed == seed and @can_undo { return }
+
+  await replace_if_sure(
+    Diary(seed),
+    "Start family {seed}?",
+    "Your family {@game.seed} and its album will be gone for good.",
+  )
 }
 
 pub live page = link.page_at(router.url) else panic("a browser's address is always on its site")
 
-// Starts the family that the address names, unless it's already under way.
 task follow_link {
   value = router.query("family") else return
   seed = link.family_in(value) else return
-  shown = copy @saved.value
-
-  // A first visit's family isn't saved yet, so this saves it even if it's the link's.
-  if shown.moves.is_empty() {
-    save(shown, Diary(seed))
-  } else if shown.seed != seed {
-    is_sure = await dialog.confirm(
-      "Start family {seed}?",
-      detail: "Your family {shown.seed} and its album will be gone for good.",
-      accept: "Start over",
-      is_destructive: true,
-    )
-    if is_sure { save(shown, Diary(seed)) }
-  }
-
+  await switch_to(seed)
   drop_link()
 }
 
