@@ -17,6 +17,7 @@ import ./register { Register }
 import ./scenes { Scenes }
 import ./sharing { BrowserCopier, Copier }
 import ./standing { Standing }
+import ./warnings { Warnings }
 
 with Copier = BrowserCopier {}
 
@@ -80,7 +81,7 @@ view Page() {
       </tabs.Tabs>
       <Tools/>
     </header>
-    if play.tells_of_lost_save or play.tells_of_bad_link { <Warnings/> }
+    <Warnings/>
     <main>
       <tabs.Panel id="screens">
         match @screen {
@@ -97,26 +98,6 @@ view Page() {
     <RecordDialog/>
     <dialog.ConfirmDialog/>
     <tooltips.Tooltips/>
-  </div>
-}
-
-view Warnings() {
-  <div class="warnings">
-    if play.tells_of_lost_save {
-      <Warning on.dismiss={play.dismiss_lost_save()}>
-        "Your saved family couldn't be read, so a new one has started."
-      </Warning>
-    }
-    if play.tells_of_bad_link {
-      <Warning on.dismiss={play.dismiss_bad_link()}>"That link doesn't name a family."</Warning>
-    }
-  </div>
-}
-
-view Warning(children: view(), on.dismiss) {
-  <div class="alert warning" role="alert">
-    <span>children()</span>
-    <button class="small" on.click={on.dismiss()}>"Dismiss"</button>
   </div>
 }
 

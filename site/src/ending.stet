@@ -5,6 +5,7 @@ import ./play
 import ./robot_picture { Robot }
 import ./scenery { Backdrop }
 import ./sharing { Sharing }
+import ./warnings
 import ./workshop { starting_spares }
 
 // Trouble starts well before it shows, so a retry goes back at least this far, to a chapter's
@@ -53,7 +54,7 @@ pub view Ending(on.open_album) {
         // Taking the focus would scroll the message about a bad link out of sight.
         <button
           class.primary={@is_won}
-          autofocus={not play.tells_of_bad_link}
+          autofocus={not warnings.showing.has(:bad_link)}
           on.click={on.open_album()}
         >
           "Open the album"

@@ -1,5 +1,4 @@
 // The game that's being played. It's saved in the browser after every move.
-import router
 import storage
 import widgets/dialog
 import ./captions
@@ -9,7 +8,6 @@ import ./figure { Figure }
 import ./foresight
 import ./game { Move }
 import ./garden { Level, Seed }
-import ./link
 import ./parts { Kind }
 import ./words
 import ./workshop { Maker, Plan }
@@ -26,24 +24,13 @@ live saved = storage.slot(
   on.outside_change: @draft = none,
 )
 
-// Whether to tell the player that the page opened on a save that it couldn't read. One that arrives
-// later isn't mentioned, since the game goes on.
-pub var tells_of_lost_save = @saved.is_unreadable
-
-pub fn dismiss_lost_save() { @tells_of_lost_save = false }
-
-// The move may be another tab's, and undoing it doesn't bring the message back.
-task dismiss_at_first_move {
-  run while @can_undo
-
-  dismiss_lost_save()
-}
-
+pub live is_save_unreadable = @saved.is_unreadable
 pub live game = @saved.value.replay() else panic("a diary holds only moves that were allowed")
 pub live names = words.names(@game.seed)
 pub live album_captions = captions.captions(@game.shop.family)
 pub live is_planning = @game.phase == :workshop
-pub live can_undo = not @saved.value.moves.is_empty()
+pub live moves_made = @saved.value.moves.size
+pub live can_undo = @moves_made > 0
 
 pub live plan = if @draft is some(draft) and @game.shop.objection(draft) is none {
   draft
@@ -151,7 +138,7 @@ pub action start_over() {
 // Starts this family, unless it's already under way. One with no moves is started anyway, since a
 // first visit's family isn't saved yet.
 pub fn switch_to(seed: Seed) {
-  if @game.seed == seed and @can_undo { return }
+  if @game.seed == seed and @moves_made > 0 { return }
 
   await replace_if_sure(
     Diary(seed),
@@ -159,34 +146,3 @@ pub fn switch_to(seed: Seed) {
     "Your family {@game.seed} and its album will be gone for good.",
   )
 }
-
-pub live page = link.page_at(router.url) else panic("a browser's address is always on its site")
-
-task follow_link {
-  value = router.query("family") else return
-  seed = link.family_in(value) else return
-  await switch_to(seed)
-  drop_link()
-}
-
-// A bad link stays in the address, where it can be corrected, for as long as its message does.
-pub var tells_of_bad_link = router.query("family") is some(value) and link.family_in(value) is none
-
-pub fn dismiss_bad_link() {
-  @tells_of_bad_link = false
-  drop_link()
-}
-
-// The game may have had moves before the link was opened, and the next may be another tab's.
-task dismiss_at_next_move {
-  run while @tells_of_bad_link
-
-  loop {
-    moves = @saved.value.moves.size
-    await until @saved.value.moves.size != moves
-    if @saved.value.moves.size > moves { return dismiss_bad_link() }
-  }
-}
-
-// Takes the link out of the address, or a reload would follow it again.
-fn drop_link() { router.replace(@page) }

@@ -1,6 +1,7 @@
 // The family's number, and a button that copies its link.
 import browser
 import icons { Icon }
+import ./address
 import ./garden { Seed }
 import ./link
 import ./play
@@ -26,12 +27,12 @@ pub view Sharing() { <FamilyLink key={play.game.seed} seed={play.game.seed}/> }
 view FamilyLink(seed: Seed) {
   var copying = Copying.untried
   var origin = window.origin
-  live address = link.to_family(seed, "{@origin}{play.page}")
+  live family_link = link.to_family(seed, "{@origin}{address.without_link}")
 
   action copy_link() {
     skip if running
 
-    @copying = if await Copier.write(@address) is :copied { :copied } else { :refused }
+    @copying = if await Copier.write(@family_link) is :copied { :copied } else { :refused }
     Window.scroll_into_view("sharing")
   }
 
@@ -44,7 +45,7 @@ view FamilyLink(seed: Seed) {
         :copied => "Link copied."
         :refused => {
           <span>"This browser wouldn't copy the link, so here it is:"</span>
-          <code>{@address}</code>
+          <code>{@family_link}</code>
         }
       }
     </div>
