@@ -1,6 +1,7 @@
 import test_tabs { BrowserTab, css, open_blank_tab, open_tab, wait }
 import ./gardener { Style }
 import ./visit { expect_words_to_fit, go_on, open_game, open_save, save_after, saved_text, windows }
+import ./warnings { lost_save }
 
 with test_tabs
 
@@ -87,51 +88,6 @@ test "a save that breaks the rules is set aside" {
   tab.visit("/")
   go_on(tab)
   expect tab.is_visible("Generation 1 of 50") and tab.count(css(".scene.done")) == 3
-}
-
-const lost_save = "Your saved family couldn't be read, so a new one has started."
-
-test "opening on an unreadable save says so until a move is made, and sets the save aside" {
-  bad = each("rust", "", `{"seed":0,"moves":["finish"]}`)
-  tab = open_save(bad)
-  expect tab.is_visible(lost_save) and tab.is_visible("Generation 1 of 50")
-  go_on(tab)
-  expect not tab.is_visible(lost_save) and tab.stored(:local, "family.unread") == bad
-  child = tab.texts(css(".about h2"))
-  tab.reload()
-  expect not tab.is_visible(lost_save)
-  expect child[0].starts_with("Meet ") and tab.texts(css(".about h2")) == child
-}
-
-test "the message about a lost save outlasts all that isn't a move, until it's dismissed" {
-  tab = open_save("rust")
-  for target in ["Eye by the factory", "Album", "Workshop", "New family"] {
-    tab.click(target)
-    wait(1m)
-    expect tab.is_visible(lost_save)
-  }
-
-  tab.click("Dismiss")
-  expect not tab.is_visible(lost_save) and tab.stored(:local, "family.unread") == "rust"
-}
-
-test "a move in either tab ends the message in both, and Undo doesn't bring it back" {
-  tabs = [open_save("rust"), open_tab("/")]
-  expect tabs.all(tab => tab.is_visible(lost_save))
-  go_on(tabs[0])
-  expect not tabs.any(tab => tab.is_visible(lost_save))
-  tabs[1].click("Undo")
-  expect tabs.all(tab => tab.is_disabled("Undo") and not tab.is_visible(lost_save))
-}
-
-test "a first visit and a good save get no message, even if a bad save then arrives" {
-  generations = each(none, some(0), some(3))
-  tab = if generations is some(played) { open_game(played) } else { open_tab("/") }
-  expect not tab.is_visible(lost_save)
-  tab.store(:local, "family", "rust")
-  expect not tab.is_visible(lost_save)
-  tab.reload()
-  expect tab.is_visible(lost_save)
 }
 
 fn save_with_legs_by(maker: Str) -> Text {

@@ -3,7 +3,7 @@ import ./game { Game }
 import ./garden { Seed }
 import ./gardener
 import ./parts { Kind, PerPart }
-import ./visit { go_on, numbers, open_game, open_garden_for_parsnip, open_save, save_of }
+import ./visit { numbers, open_game, open_garden_for_parsnip, open_save, save_of }
 
 with test_tabs
 

@@ -1,9 +1,8 @@
 import test_tabs { BrowserTab, css, open_tab, wait }
+import ./diary
 import ./gardener { Style }
-import ./visit {
-  expect_copied_link, expect_words_to_fit, go_on, open_game, open_save, save_after, saved_text,
-  summary,
-}
+import ./visit { expect_copied_link, go_on, open_game, open_save, save_after, saved_text, summary }
+import ./warnings { bad_link, lost_save }
 
 with test_tabs
 
@@ -160,7 +159,7 @@ test "a tab that was opened by a link follows another tab's link, and doesn't ta
 test "a link sets an unreadable save aside, and the page says that it was lost" {
   tab = open_save("rust")
   tab.visit("/?family=271828")
-  expect tab.is_visible("Your saved family couldn't be read, so a new one has started.")
+  expect tab.is_visible(lost_save)
   expect tab.stored(:local, "family.unread") == "rust"
   expect_start_of_271828(tab)
 }
@@ -179,56 +178,6 @@ test "two people who make the same moves from one link see the same game, whatev
   }
 
   expect veteran.screen() == newcomer.screen()
-}
-
-const bad_link = "That link doesn't name a family."
-
-test "a bad link opens a random family, and says so until it's dismissed or a move is made" {
-  set_time_limit(120s)
-  rest =
-    each("=1000000", "=-1", "=7.0", "=12abc", "=", "={"9".repeat(30)}", "", "=+7", "=%ff", "=7%")
-  tab = open_tab("/?family{rest}")
-  expect tab.is_visible(bad_link) and tab.is_visible("Generation 1 of 50")
-  expect saved_text(tab) is none
-  if each(true, false) { tab.click("Dismiss") } else { go_on(tab) }
-  expect not tab.is_visible(bad_link)
-  tab.reload()
-  expect not tab.is_visible(bad_link)
-}
-
-test "an address with no link, or a good one, gets no message" {
-  tab = open_tab(each("/", "/?from=mail", "/?subfamily=x", "/#family=x", "/?family=0"))
-  expect tab.is_visible("Generation 1 of 50") and not tab.is_visible(bad_link)
-}
-
-test "a bad link leaves a saved game as it was" {
-  tab = open_game(each(0, 3, 7))
-  (before, screen) = (saved_text(tab), tab.screen())
-  tab.visit("/?family=12abc")
-  expect tab.is_visible(bad_link)
-  tab.click("Dismiss")
-  expect saved_text(tab) == before and tab.screen() == screen
-}
-
-test "the message about a bad link outlasts all that isn't a move, and a move in any tab ends it" {
-  set_time_limit(120s)
-  other = open_game(3)
-  tab = open_tab("/?family=12abc")
-  tab.reload()
-  for target in ["Eye by the factory", "Album", "Workshop", "Look ahead", "Undo"] {
-    tab.click(target)
-    expect tab.is_visible(bad_link)
-  }
-
-  if each(true, false) {
-    for target in ["New family", "Start over"] { tab.click(target) }
-  }
-
-  expect tab.is_visible(bad_link) and not other.is_visible(bad_link)
-  go_on(each(tab, other))
-  expect not tab.is_visible(bad_link)
-  tab.click("Undo")
-  expect not tab.is_visible(bad_link)
 }
 
 // A test's address has to start with one slash, so this adds a dot, which the browser takes out.
@@ -302,35 +251,4 @@ test "however many slashes its path starts with, a link does just what it does w
   for extra in ["/", "///"] {
     expect story_of(with_slashes("{extra}{path}{query}"), generations, answer) == usual
   }
-}
-
-test "both messages can be read on a phone, and each is dismissed by keyboard" {
-  tab = open_save("rust")
-  tab.resize(360, 740)
-  tab.visit("/?family=12abc")
-  expect tab.count(css(".warnings .alert")) == 2
-  expect_words_to_fit(tab)
-  for left in [bad_link, ""] {
-    tab.focus("How to play")
-    tab.press("tab")
-    tab.press("enter")
-    expect tab.texts(css(".warnings span")).join("") == left
-  }
-}
-
-test "the message about a bad link is in sight above an ending" {
-  set_time_limit(120s)
-  (width, height) = each((360, 740), (1024, 640))
-  tab = open_game(50, each(Style.careless, Style.breeder))
-  tab.resize(width, height)
-  tab.visit("/?family=12abc")
-  expect tab.count(css(".ending")) == 1 and tab.bounding_box(css(".warnings")).y >= 0.0
-}
-
-test "an ending still takes the focus when its move is the one that ends that message" {
-  tab = open_game(6)
-  go_on(tab)
-  tab.visit("/?family=12abc")
-  go_on(tab)
-  expect not tab.is_visible(bad_link) and tab.is_focused("Open the album")
 }
