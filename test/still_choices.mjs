@@ -1,5 +1,6 @@
 #!/usr/bin/env node
-// At 16 px, choosing a maker moves no choice.
+// At 16 px, choosing a maker moves no choice. site/src/still_choices.tests tries every choice and a
+// rest, in five windows. This adds the widths in between, a scroll bar and a phone.
 import assert from "node:assert/strict"
 import { describe, test } from "node:test"
 import { isFullSweep, withTab } from "./support/browser.mjs"

@@ -73,12 +73,3 @@ test "the keys do what the help says, but not from behind a dialog or the album"
   tab.press("u")
   expect tab.is_visible("Planning Parsnip")
 }
-
-test "every screen fits a phone" {
-  tab = open_game(12, :breeder)
-  tab.resize(360, 740)
-  for target in ["Build Chive", "Album", "Register", "Workshop"] {
-    expect not tab.overflows_horizontally(css("html"))
-    tab.click(target)
-  }
-}

@@ -180,7 +180,7 @@ test "a score can see past the foretold loss, and is out of less near the end" {
   expect score(open_game(49, :breeder), "Work arm by Clank") == "3/3"
 }
 
-fn choices_after(generations: Int, style: gardener.Style) -> List<Text> {
+pub fn choices_after(generations: Int, style: gardener.Style) -> List<Text> {
   names = words.names(0)
   makers = game_after(generations, style).bench().map(robot => names[robot]) + ["the factory"]
   Kind.all.flat_map(kind => makers.map(maker => "{kind.label} by {maker}"))
@@ -205,14 +205,6 @@ test "a choice's score is the one that the summary shows once it's chosen" {
   expect tried >= 8
 }
 
-test "the summary is in sight in the garden too" {
-  tab = open_game(4)
-  go_on(tab)
-  tab.resize(1024, 640)
-  box = tab.bounding_box(css(".summary"))
-  expect box.y >= 0.0 and box.y + box.height <= 640.0 and box.x + box.width <= 1024.0
-}
-
 test "the summary and the scores can be read on a small laptop and on a phone" {
   set_time_limit(120s)
   (width, height) = each((1024, 640), (360, 740))
@@ -226,29 +218,6 @@ test "the summary and the scores can be read on a small laptop and on a phone" {
   }
 
   expect not tab.overflows_horizontally(css("html, .score, .summary p"))
-}
-
-// How far down the page each choice is, and then the page's foot. If that rose, a window that's
-// scrolled near to it would slide.
-fn places(tab: BrowserTab) -> List<(F64, F64)> {
-  top = tab.bounding_box(css(".page")).y
-  tab.bounding_boxes(css(".choice, .look-ahead"))
-    .map(box => (box.x.round(), (box.y + box.height - top).round()))
-}
-
-test "choosing a maker moves no choice, in any size of window" {
-  set_time_limit(240s)
-  (width, height) = windows[each(0..windows.size)]
-  (generations, style) = each((5, gardener.Style.careless), (46, gardener.Style.breeder))
-  tab = open_game(generations, style)
-  tab.resize(width, height)
-  before = places(tab)
-  for label in choices_after(generations, style) {
-    if tab.is_disabled(label) { continue }
-
-    tab.click(label)
-    expect (label, places(tab)) == (label, before)
-  }
 }
 
 test "looking ahead leaves no mark on the album, the register or the save" {

@@ -76,7 +76,7 @@ test "a worn robot can't be given more than it can stand" {
 }
 
 // The reason that's written under each maker, from the oldest robot to the factory.
-fn reasons(tab: BrowserTab) -> List<Text> {
+pub fn reasons(tab: BrowserTab) -> List<Text> {
   List.filled_by(tab.count(css(".ancestor")), at => {
     tab.texts(css(".ancestor:nth-child({at + 2}) .reason")).join("")
   })
@@ -88,7 +88,7 @@ fn tap(tab: BrowserTab, target: Str) {
   wait(1s)
 }
 
-const too_worn = "Too worn for another part"
+pub const too_worn = "Too worn for another part"
 
 test "the board says why a maker's choices are disabled, and follows the plan" {
   set_time_limit(120s)
@@ -138,18 +138,6 @@ test "choosing the last spare gives a reason for the other parts" {
   expect reasons(tab) == ["", "", ""]
   tab.click("Body by the factory")
   expect reasons(tab) == ["", "", "No spares left"]
-}
-
-test "on a full bench, the choices don't move when the longest reason goes" {
-  set_time_limit(120s)
-  (width, height) = windows[each(0..windows.size)]
-  tab = open_game(30, :breeder)
-  tab.resize(width, height)
-  expect reasons(tab) == ["", "", too_worn, "", "", ""]
-  before = tab.bounding_box(css(".bench")).height
-  tab.click("Rest Spud")
-  expect reasons(tab) == ["", "", "Resting", "", "", ""]
-  expect tab.bounding_box(css(".bench")).height == before
 }
 
 test "a rested robot builds nothing now, and builds better afterward" {
