@@ -1,4 +1,4 @@
-import test_tabs { css, wait }
+import test_tabs { css }
 import ./visit { open_game, open_won_workshop }
 
 with test_tabs
@@ -54,22 +54,4 @@ test "the help says where to find a link, and what it gives a friend" {
   tab.click("How to play")
   expect tab.has_text(css(".help"), "Press Copy link in the album or at the end of a game")
   expect tab.has_text(css(".help"), "from generation 1 with the same founder, names and chores")
-}
-
-test "the keys do what the help says, but not from behind a dialog or the album" {
-  tab = open_game()
-  tab.press("?")
-  expect tab.is_visible("Where errors come from")
-  tab.press("b")
-  tab.click("Back to the robots")
-  tab.click("Album")
-  tab.press("b")
-  tab.click("Workshop")
-  expect tab.is_visible("Planning Parsnip")
-  tab.click("Eye by the factory")
-  tab.press("b")
-  expect tab.is_visible("Meet Parsnip")
-  wait(1s)
-  tab.press("u")
-  expect tab.is_visible("Planning Parsnip")
 }

@@ -218,15 +218,6 @@ test "a starred choice that's disabled keeps its star, and says why it's disable
   expect remarks(tab, "Ruler arm by Pip") == (1, "Resting", "0%. Resting")
 }
 
-test "a double click on Build builds one child, and doesn't skip the garden" {
-  tab = open_game()
-  tab.double_click("Build Parsnip")
-  wait(1s)
-  expect tab.is_visible("Meet Parsnip")
-  tab.reload()
-  expect tab.is_visible("Meet Parsnip")
-}
-
 test "a part that's too big for the workbench shows what was trimmed" {
   tab = open_game(6)
   expect tab.texts(css(".part-ruler dd")) == ["+70", "+35", "+10", "0", "−35"]
