@@ -31,7 +31,7 @@ for (const forcedColors of ["light", "dark"]) {
   }))
 
   test(`in a ${forcedColors} theme, generation 5 shows its misses, and what a rest takes away`, () => withTab({ forcedColors }, async tab => {
-    await tab.open(leftAlone(271828, 8))
+    await tab.open(leftAlone(271828, 5))
     const board = await see(tab)
     assert.deepEqual(dotsFor(board, "Legs"), Array(6).fill("●○●"))
     assert.deepEqual(dotsFor(board, "Work arm"), ["○●●", "○●●", "○●●", "○●●", "●○●", "○●●"])
@@ -73,7 +73,7 @@ async function changePlan(step) {
   pick(step % 2 === 0 ? ".choice :checked" : ".choice input:enabled", step * 5)?.focus({ focusVisible: true })
 }
 
-const saves = [leftAlone(271828, 2), leftAlone(271828, 12), won(20), won(47), won(47, { isBuilt: true })]
+const saves = [leftAlone(271828, 2), leftAlone(271828, 7), won(20), won(47), won(47, { isBuilt: true })]
 
 for (const forcedColors of ["light", "dark"]) {
   test(`in a ${forcedColors} theme, every dot, notch, choice and focus looks like what it means`, () => withTab({ forcedColors }, async tab => {

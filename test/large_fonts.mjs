@@ -25,7 +25,7 @@ test("family 271828's workshop and garden can be read in generation 5", () => wi
   const tooWorn = "Too worn for another part"
   for (const font of [20, 24]) {
     for (const [width, height] of [[1280, 800], [700, 900], [1024, 640], [1440, 900]]) {
-      await tab.open(leftAlone(271828, 8))
+      await tab.open(leftAlone(271828, 5))
       await setUp(tab, font, width, height)
       assert.deepEqual(await tab.texts(".bench .name-tag"), names)
       assert.deepEqual(await tab.texts(".faults span"), faults)
@@ -66,9 +66,9 @@ test("at 16 px, that window has the verdicts, the summary, the limbs' choices an
 // Family 16871 has the three widest names on its bench, and family 271828 ends with stars and with
 // errors that are trimmed. The won game has two-figure scores, and elders who can't reach.
 const boards = {
-  "the widest workshop": leftAlone(16871, 10),
-  "the widest garden": leftAlone(16871, 11),
-  "a workshop with stars": leftAlone(271828, 12),
+  "the widest workshop": leftAlone(16871, 6),
+  "the widest garden": leftAlone(16871, 6, { isBuilt: true }),
+  "a workshop with stars": leftAlone(271828, 7),
   "a late workshop": won(47),
   "a late garden": won(47, { isBuilt: true }),
 }

@@ -71,7 +71,7 @@ async function tellingChoices() {
 const workshops = {
   "generation 5": won(5),
   "generation 48": won(48),
-  "a family that's failing": leftAlone(16871, 10),
+  "a family that's failing": leftAlone(16871, 6),
 }
 
 describe("at any width from 320 up, no choice moves", { concurrency: 3 }, () => {

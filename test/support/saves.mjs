@@ -1,21 +1,25 @@
-// Saved games, cut off after some moves. A generation without help takes two moves.
+// Saved games. Each is in a generation's workshop, or with `isBuilt`, just after that generation's
+// child was built.
 import fs from "node:fs"
 
 const wonGame = JSON.parse(fs.readFileSync(new URL("../../site/src/golden/won_game.json", import.meta.url)))
 
-export function leftAlone(seed, moves) {
-  const move = (_, at) => {
-    const parent = { robot: at / 2 }
-    const makers = { legs: parent, arm: parent, ruler: parent, eye: parent, body: parent }
-    return at % 2 === 0 ? { build: { makers } } : "finish"
-  }
-
-  return JSON.stringify({ seed, moves: Array.from({ length: moves }, move) })
+function cutOff({ seed, moves }, generation, { isBuilt = false } = {}) {
+  const builds = moves.flatMap((move, at) => move.build ? [at] : [])
+  return JSON.stringify({ seed, moves: moves.slice(0, builds[generation - 1] + (isBuilt ? 1 : 0)) })
 }
 
-// The won game, in a generation's workshop, or just after that generation's child was built.
-export function won(generation, { isBuilt = false } = {}) {
-  const builds = wonGame.moves.flatMap((move, at) => move.build ? [at] : [])
-  const moves = wonGame.moves.slice(0, builds[generation - 1] + (isBuilt ? 1 : 0))
-  return JSON.stringify({ ...wonGame, moves })
+// A family in which each parent builds every part.
+export function leftAlone(seed, generation, options) {
+  const movesBy = (_, robot) => {
+    const parent = { robot }
+    const makers = { legs: parent, arm: parent, ruler: parent, eye: parent, body: parent }
+    return [{ build: { makers } }, "finish"]
+  }
+
+  return cutOff({ seed, moves: Array.from({ length: generation }, movesBy).flat() }, generation, options)
+}
+
+export function won(generation, options) {
+  return cutOff(wonGame, generation, options)
 }
