@@ -7,20 +7,24 @@ import ./words
 const noticeable = 10
 
 // A robot that has run out of things to be said about it gets a line with its own number in it.
-type Caption = remark(Text) | numbered(generation: Int)
+type Caption = remark(Text) | numbered(generation: Int, text: Text)
 
-// Every robot's caption, starting with the founder's.
+// All that's true of a robot, in the order that it's tried. Within each list, the best is first.
+data Lines { remarks: List<Text>, fallbacks: List<Text> = [], numbered: Text }
+
+// Every robot's caption, starting with the founder's. Captions aren't saved, so any change to how
+// they're chosen rewrites the albums that players already have.
 pub fn captions(family: Family) -> List<Text> {
-  choose_all(family.robots).map(caption => wording(caption, family.robots))
+  choose_all(family.robots).map(caption => match caption {
+    :remark(text) | :numbered(_, text) => text
+  })
 }
-
-fn is_perfect(robot: Robot) -> Bool { robot.shape == blueprint }
 
 // Each caption depends only on its robot and the older ones, so a later robot never changes it.
 fn choose_all(robots: [Robot]) -> List<Caption> {
   claim result.size == robots.size
   claim every at in 0..result.size {
-    if result[at] is :numbered(generation) { generation == at }
+    if result[at] is :numbered(generation, _) { generation == at }
   }
 
   // No caption is used twice among ten generations in a row, or three times at all.
@@ -32,15 +36,7 @@ fn choose_all(robots: [Robot]) -> List<Caption> {
 
   if robots.is_empty() { return [] }
   var chosen = choose_all(robots[..robots.size - 1])
-  caption = choose(candidates(robots), chosen)
-
-  // Praise comes last, so that it never displaces a true caption in an album that's been saved.
-  if caption is :numbered(generation) and is_perfect(robots[generation]) {
-    chosen.push(choose(in_turn(praises, generation), chosen))
-  } else {
-    chosen.push(caption)
-  }
-
+  chosen.push(choose(lines_for(robots), chosen))
   chosen
 }
 
@@ -51,62 +47,86 @@ pub proof fn never_changes(robots: [Robot], count: Int) {
   if count < robots.size { never_changes(robots[..robots.size - 1], count) }
 }
 
-// The first remark that's new to the album, or else the first that can bear repeating.
-fn choose(remarks: [Text], earlier: [Caption]) -> Caption {
+fn choose(lines: Lines, earlier: [Caption]) -> Caption {
   claim match result {
-    :remark(text) => remarks.has(text) and may_use(result, earlier)
-    :numbered(generation) => generation == earlier.size
+    :remark(text) =>
+      (lines.remarks.has(text) or lines.fallbacks.has(text)) and may_use(result, earlier)
+    :numbered(generation, _) => generation == earlier.size
   }
 
+  freshest(lines.remarks, earlier)
+    else freshest(lines.fallbacks, earlier)
+    else :numbered(earlier.size, lines.numbered)
+}
+
+// The first remark that's new to the album, or else the first that can bear repeating.
+fn freshest(remarks: [Text], earlier: [Caption]) -> Caption? {
   options = remarks.map(text => Caption.remark(text))
   options.first_where(option => not earlier.has(option))
     else options.first_where(option => may_use(option, earlier))
-    else :numbered(earlier.size)
 }
 
 fn may_use(caption: Caption, earlier: [Caption]) -> Bool {
   earlier.count(it => it == caption) < 2 and not earlier[max(0, earlier.size - 9)..].has(caption)
 }
 
-fn wording(caption: Caption, robots: [Robot]) -> Text {
-  match caption {
-    :remark(text) => text
-    :numbered(generation) if is_perfect(robots[generation]) =>
-      "Perfect, after {generation} generations of practice."
-    :numbered(generation) => match generation % 5 {
-      0 => "Has {generation} ancestors to blame."
-      1 => "The best of {generation} attempts, it says."
-      2 => "Gets all {generation} of its ancestors' names wrong."
-      3 => "Answers to no. {generation}, eventually."
-      else => "Comes after {generation} robots, which explains a lot."
-    }
-  }
-}
-
-// All that's true of the youngest of these robots, other than praise, with the best first.
-fn candidates(robots: [Robot]) -> List<Text> {
+// The lines for the youngest of these robots.
+fn lines_for(robots: [Robot]) -> Lines {
   generation = robots.size - 1
   robot = robots[generation]
-  has_errors = not is_perfect(robot)
-  if generation == 0 and has_errors { return ["Came from the factory only slightly wrong."] }
-
-  var found = List<Text>()
-  spares = Kind.all.filter(kind => robot.origins.at(kind) == :factory)
-  if not spares.is_empty() {
-    found.push("Very vain about its factory {words.part_list(spares)}.")
+  if robot.shape == blueprint {
+    // A perfect robot would sooner be vain about its spares again, as it is in saved albums.
+    return Lines {
+      remarks: on_spares(robot),
+      fallbacks: in_turn(on_no_error, generation),
+      numbered: "Perfect, after {generation} generations of practice.",
+    }
   }
 
-  oddities = Kind.all.filter(kind => robot.shape.at(kind).abs() >= noticeable)
-  if has_errors and oddities.is_empty() { found.append(in_turn(compliments, generation)) }
+  remarks: List<Text> = if generation == 0 {
+    ["Came from the factory only slightly wrong."]
+  } else {
+    on_spares(robot) + on_errors(robots)
+  }
 
-  // Taking turns among the oddities, the records and the remarks keeps the album varied.
+  Lines { remarks, numbered: on_its_number(generation) }
+}
+
+fn on_spares(robot: Robot) -> List<Text> {
+  spares = Kind.all.filter(kind => robot.origins.at(kind) == :factory)
+  if spares.is_empty() { [] } else { ["Very vain about its factory {words.part_list(spares)}."] }
+}
+
+// What can be said of the youngest robot's errors, given that it has some.
+fn on_errors(robots: [Robot]) -> List<Text> {
+  generation = robots.size - 1
+  shape = robots[generation].shape
+  oddities = Kind.all.filter(kind => shape.at(kind).abs() >= noticeable)
+  if oddities.is_empty() { return in_turn(on_small_errors, generation) }
+
+  // A drifting family outdoes itself in nearly every generation, so only every third one may say
+  // so, or superlatives would crowd out the jokes. Which third is arbitrary.
+  may_boast = generation % 3 == 1
+
+  // Taking turns among the oddities and their jokes keeps the album varied.
+  var found = List<Text>()
   for kind in in_turn(oddities, generation) {
-    is_over = robot.shape.at(kind) > 0
-    if sets_record(robots, kind) and generation % 3 == 1 { found.push(record(kind, is_over)) }
-    found.append(in_turn(remarks_on(kind, is_over), generation))
+    is_over = shape.at(kind) > 0
+    if may_boast and is_furthest_yet(robots, kind) { found.push(superlative(kind, is_over)) }
+    found.append(in_turn(on_oddity(kind, is_over), generation))
   }
 
   found
+}
+
+fn on_its_number(generation: Int) -> Text {
+  match generation % 5 {
+    0 => "Has {generation} ancestors to blame."
+    1 => "The best of {generation} attempts, it says."
+    2 => "Gets all {generation} of its ancestors' names wrong."
+    3 => "Answers to no. {generation}, eventually."
+    else => "Comes after {generation} robots, which explains a lot."
+  }
 }
 
 // All of the items, starting from a different one in each generation.
@@ -115,12 +135,12 @@ fn in_turn<T: Copy + Owned>(items: [T], generation: Int) -> List<T> {
 }
 
 // Whether no earlier robot's part was as far out as the youngest's, in the same direction.
-fn sets_record(robots: [Robot], kind: Kind) -> Bool {
+fn is_furthest_yet(robots: [Robot], kind: Kind) -> Bool {
   error = robots[robots.size - 1].shape.at(kind)
   robots[..robots.size - 1].all(older => older.shape.at(kind) * error.sign() < error.abs())
 }
 
-const praises: List<Text> = [
+const on_no_error: List<Text> = [
   "Perfect, and knows it.",
   "Exactly what the blueprint had in mind.",
   "True to the last rivet.",
@@ -133,8 +153,8 @@ const praises: List<Text> = [
   "Fits the overalls exactly.",
 ]
 
-// These are for a robot whose errors are all small. Each hints that it has one.
-const compliments: List<Text> = [
+// Each of these hints at an error, so none would do for a perfect robot.
+const on_small_errors: List<Text> = [
   "Could pass for the blueprint, in poor light.",
   "Almost worryingly normal.",
   "Nothing wrong that a hat wouldn't hide.",
@@ -147,7 +167,7 @@ const compliments: List<Text> = [
   "Wrong only in the details.",
 ]
 
-table record(kind: Kind, is_over: Bool) -> Str {
+table superlative(kind: Kind, is_over: Bool) -> Str {
   :legs  | true  => "The longest legs yet."
   :legs  | false => "The shortest legs yet."
   :arm   | true  => "The longest work arm yet."
@@ -160,7 +180,7 @@ table record(kind: Kind, is_over: Bool) -> Str {
   :body  | false => "The smallest head yet."
 }
 
-fn remarks_on(kind: Kind, is_over: Bool) -> List<Text> {
+fn on_oddity(kind: Kind, is_over: Bool) -> List<Text> {
   match (kind, is_over) {
     (:legs, true) => [
       "Knows first when it's raining.",

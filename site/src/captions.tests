@@ -12,14 +12,14 @@ fn copies_of(legs: parts.Error, wears: [parts.Wear]) -> Family {
   family
 }
 
-test "a record has to beat every earlier robot, and a tie doesn't" {
+test "a superlative has to beat every earlier robot, and a tie doesn't" {
   family = copies_of(-20, [3, 0, 0, 3, 0, 0, 4])
   expect captions(family)[1] == "The shortest legs yet."
   expect captions(family)[4] == "Looks up to the cabbages."
   expect captions(copies_of(-20, [0, 0, 3, 3]))[4] == "Looks up to the cabbages."
   expect captions(copies_of(-20, [0, 0, 3, 0, 0, 0, 4]))[7] == "The shortest legs yet."
 
-  // This one is a record too, but that was said only six generations ago.
+  // This one is the shortest yet too, but that was said only six generations ago.
   expect captions(family)[7] == "Out of its depth in puddles."
   expect captions(copies_of(20, [3]))[1] == "Steps over the gate."
 }
@@ -102,8 +102,10 @@ const jokes: List<(Kind, Int, Text)> = [
 ]
 
 test "each oddity has its own remarks" {
-  for (kind, sign, joke) in jokes { expect remarks_on(kind, sign > 0).has(joke) }
-  all = praises + compliments + jokes.flat_map(((kind, sign, _)) => remarks_on(kind, sign > 0))
+  for (kind, sign, joke) in jokes { expect on_oddity(kind, sign > 0).has(joke) }
+  all = on_no_error
+    + on_small_errors
+    + jokes.flat_map(((kind, sign, _)) => on_oddity(kind, sign > 0))
   expect Set.of(all).size == all.size
 }
 
@@ -119,11 +121,11 @@ fn is_true_of(text: Str, robots: [Robot], generation: Int) -> Bool {
 
   if not has_error { return calls_it_perfect(text) and not hints_at_a_fault(text) }
   if calls_it_perfect(text) { return false }
-  if compliments.has(text) { return Kind.all.all(kind => -10 < robot.shape.at(kind) < 10) }
+  if on_small_errors.has(text) { return Kind.all.all(kind => -10 < robot.shape.at(kind) < 10) }
   for (kind, sign, _) in jokes {
     out = sign * robot.shape.at(kind)
-    if remarks_on(kind, sign > 0).has(text) { return out >= 10 }
-    if text == record(kind, sign > 0) {
+    if on_oddity(kind, sign > 0).has(text) { return out >= 10 }
+    if text == superlative(kind, sign > 0) {
       return out >= 10 and robots[..generation].all(older => sign * older.shape.at(kind) < out)
     }
   }
