@@ -1,9 +1,9 @@
 // Where the player picks a maker for each part, and sees how each maker's would come out.
 import icons { Icon }
 import ./bench { Bench }
+import ./choice { explain }
 import ./figure
-import ./foresight
-import ./garden { Level }
+import ./garden
 import ./parts { Causes, Kind }
 import ./play
 import ./words { measurement, signed }
@@ -51,13 +51,6 @@ fn hint(kind: Kind) -> Text {
   }
 }
 
-table explain(objection: Objection) -> Str {
-  :off_the_bench => "Retired"
-  :resting       => "Resting"
-  :worn_out      => "Too worn for another part"
-  :no_spares     => "No spares left"
-}
-
 // Why a maker's choices are disabled, if any are. It's written out, since a tooltip needs a mouse.
 view Reason(maker: Maker) {
   <p class="reason" data-longest={explain(:worn_out)}>
@@ -69,48 +62,37 @@ view Reason(maker: Maker) {
 
 view Choice(kind: Kind, maker: Maker, name: Str) {
   live option = play.plan.with_maker(kind, maker)
-  live objection = play.game.shop.objection(@option)
-  live child = play.game.shop.preview(@option)
-  live error = measurement(kind, @child.shape.at(kind))
-  live is_happy = play.game.shop.family.happy_accidents(@child).has(kind)
-  live paint = figure.paint_from(@child.origins.at(kind))
-  live in_reach = Level.all.map(level => play.game.would_reach(@option, level))
-  live is_limb = kind is :legs | :arm
-  live ahead = if kind == :body { none } else { foresight.foresee(play.game, @option) }
-  live score = @ahead.map(it => "Scores {it.score()} of {it.full_score()}. ") else ""
-  live remark = if @objection is some(objection) {
-    some("{explain(objection)}")
-  } else if @is_happy {
-    some("Its errors cancel!")
-  } else if @is_limb {
-    some("Reaches {@in_reach.count(it => it)} of the 3 chores")
-  } else {
-    none
-  }
+  live outcome = choice.outcome(play.game, @option, kind)
+  live paint = figure.paint_from(@outcome.origin)
 
-  <label class="choice" style.--hue={@paint.hue} style.--chroma={@paint.chroma} data-tip={@remark}>
+  <label
+    class="choice"
+    style.--hue={@paint.hue}
+    style.--chroma={@paint.chroma}
+    data-tip={@outcome.remark()}
+  >
     <input
       type="radio"
       name={kind.name}
       aria-label="{kind.label} by {name}"
-      aria-description="{@error}. {@score}{@remark else ""}"
+      aria-description={@outcome.description()}
       checked={play.plan.makers.at(kind) == maker}
-      disabled={@objection is not none}
+      disabled={@outcome.objection is not none}
       on.change={play.choose_maker(kind, maker)}
     />
-    <span class="error">{@error}</span>
-    if @is_limb {
+    <span class="error">{@outcome.measurement()}</span>
+    if @outcome.in_reach is some(chores) {
       <span class="dots">
-        for at, is_reached in @in_reach key at { <i class.reached={is_reached}></i> }
+        for at, is_reached in chores key at { <i class.reached={is_reached}></i> }
       </span>
     }
-    if @ahead is some(ahead) {
+    if @outcome.score is some(score) {
       <span class="score-tag score">
         <Icon name={icons.telescope}/>
-        "{ahead.score()}/{ahead.full_score()}"
+        "{score.reached}/{score.out_of}"
       </span>
     }
-    if @is_happy { <span class="sparkle" aria-hidden="true">"★"</span> }
+    if @outcome.is_happy { <span class="sparkle" aria-hidden="true">"★"</span> }
   </label>
 }
 
