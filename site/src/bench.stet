@@ -1,13 +1,35 @@
 // The row of ancestors who are still at work, which heads the columns of choices below it.
 import icons { Icon }
 import ./badges { FactoryTag, NameTag }
+import ./game { Game }
 import ./look_ahead { Summary }
 import ./parts { max_wear }
 import ./play
 import ./record
 import ./robot_picture { Portrait }
 import ./words
-import ./workshop { Maker }
+import ./workshop { Maker, Plan, Workshop }
+
+data Condition { resting: Size?, wear: List<Int>, spares: Int }
+
+// The workshop shows the bench as the plan would leave it, and the garden shows it as it is.
+live shown = if play.is_planning { planned(play.game.shop, play.plan) } else { actual(play.game) }
+
+fn planned(shop: Workshop, plan: Plan) -> Condition {
+  Condition {
+    resting: plan.resting,
+    wear: List.filled_by(shop.wear.size, robot => shop.wear_after(plan, robot)),
+    spares: shop.spares - plan.jobs_for(:factory),
+  }
+}
+
+fn actual(game: Game) -> Condition {
+  Condition {
+    resting: game.resting,
+    wear: game.shop.wear.map(wear => Int(wear)),
+    spares: game.shop.spares,
+  }
+}
 
 // `foot` is drawn at the bottom of each maker's place.
 pub view Bench(children: view(), foot: view(Maker)) {
@@ -24,14 +46,13 @@ pub view Bench(children: view(), foot: view(Maker)) {
 view Ancestor(robot: Size, children: view()) {
   live name = play.names[robot]
   live built = play.game.robot(robot)
-  live is_resting = (if play.is_planning { play.plan.resting } else { play.game.resting }) == robot
 
   <div class="ancestor" data-generation={robot}>
     <button class="plain sitting" aria-label="{@name}'s record" on.click={record.open(robot)}>
       <Portrait
         robot={play.figure_of(@built)}
         label={@name}
-        mood={if @is_resting { :asleep } else { :cheerful }}
+        mood={if @shown.resting == robot { :asleep } else { :cheerful }}
       />
     </button>
     <NameTag robot={robot}/>
@@ -46,7 +67,6 @@ view Ancestor(robot: Size, children: view()) {
       </span>
     </small>
     <WearMeter robot={robot}/>
-    if play.is_planning { <RestButton robot={robot}/> }
     children()
   </div>
 }
@@ -54,7 +74,7 @@ view Ancestor(robot: Size, children: view()) {
 // Shows the wear that a robot has, and what the plan would add or take away.
 view WearMeter(robot: Size) {
   live now: Int = play.game.shop.wear[robot]
-  live after = if play.is_planning { play.game.shop.wear_after(play.plan, robot) } else { @now }
+  live after = @shown.wear[robot]
   live text = "Wear {@now} of {max_wear}" + if @after == @now { "" } else { ", going to {@after}" }
 
   <div class="wear" role="img" aria-label={@text} data-tip={@text}>
@@ -68,7 +88,7 @@ view WearMeter(robot: Size) {
   </div>
 }
 
-view RestButton(robot: Size) {
+pub view RestButton(robot: Size) {
   live is_resting = play.plan.resting == robot
   live verb = if @is_resting { "Wake" } else { "Rest" }
   live is_busy = play.plan.jobs_for(:robot(robot)) > 0
@@ -97,12 +117,9 @@ view RestButton(robot: Size) {
 }
 
 view Spares(children: view()) {
-  live left = play.game.shop.spares
-    - if play.is_planning { play.plan.jobs_for(:factory) } else { 0 }
-
   <div class="ancestor spares">
     <svg viewBox="0 0 100 100" aria-hidden="true">
-      for spare in 0..@left {
+      for spare in 0..@shown.spares {
         <circle class="cog" cx={26 + spare * 12} cy={52 - spare % 2 * 9} r="10"/>
       }
       <path
@@ -111,7 +128,7 @@ view Spares(children: view()) {
       />
     </svg>
     <FactoryTag/>
-    <small class="spares-left">"{@left.with_noun("spare")} left"</small>
+    <small class="spares-left">"{@shown.spares.with_noun("spare")} left"</small>
     children()
   </div>
 }

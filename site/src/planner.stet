@@ -1,6 +1,6 @@
 // Where the player picks a maker for each part, and sees how each maker's would come out.
 import icons { Icon }
-import ./bench { Bench }
+import ./bench { Bench, RestButton }
 import ./choice { explain }
 import ./figure
 import ./garden
@@ -18,7 +18,10 @@ pub view Planner() {
         <span class="score-tag"><Icon name={icons.telescope}/>"Score"</span>
         " is the chores that the family would then reach, left alone."
       </small>
-      view foot(maker) { <Reason maker={maker}/> }
+      view foot(maker) {
+        if maker is :robot(robot) { <RestButton robot={robot}/> }
+        <Reason maker={maker}/>
+      }
     </Bench>
     for kind in Kind.all { <PartRow kind={kind}/> }
   </section>
