@@ -1,16 +1,32 @@
 // Where the family is heading: a summary beside the bench, and a card for each generation.
 import icons { Icon }
+import ./figure
 import ./foresight { Foresight, Prospect }
+import ./game { Phase }
 import ./garden { Level }
 import ./parts { Kind }
 import ./play
 import ./record
 import ./robot_picture { Portrait }
 import ./words
-import ./figure
 
+fn score_sentence(score: Int, out_of: Int) -> Text { "Left alone: {score} of {out_of} chores." }
+
+// The sentences after the score, each with a space before it. `last` is the last generation that's
+// foretold.
+fn later_sentences(first_miss: Size?, phase: Phase, last: Size) -> Text {
+  miss = first_miss.map(generation => " First miss in generation {generation}.") else ""
+  match phase {
+    :wilted => "{miss} The last bloom wilts in generation {last}."
+    :flourished => "{miss} The line lasts."
+    :workshop | :garden => miss
+  }
+}
+
+// The summary always takes the room of its longest form, so that no choice moves. That has a miss,
+// and two digits in each number.
 const longest_summary =
-  "Left alone: 10 of 12 chores. First miss in generation 48. The last bloom wilts in generation 48."
+  score_sentence(10, 12) + words.longest(Phase.all.map(phase => later_sentences(48, phase, 48)))
 
 pub view Summary() {
   ahead = play.ahead else return
@@ -18,12 +34,8 @@ pub view Summary() {
   <div class="board-end summary" class.troubled={ahead.first_miss() is not none}>
     <p role="status" data-longest={longest_summary}>
       <span>
-        <b>"Left alone: {ahead.score()} of {ahead.full_score()} chores."</b>
-        if ahead.first_miss() is some(generation) { " First miss in generation {generation}." }
-        if ahead.phase == :wilted {
-          " The last bloom wilts in generation {ahead.family.youngest()}."
-        }
-        if ahead.phase == :flourished { " The line lasts." }
+        <b>{score_sentence(ahead.score(), ahead.full_score())}</b>
+        {later_sentences(ahead.first_miss(), ahead.phase, ahead.family.youngest())}
       </span>
     </p>
     <button class="link" on.click={Window.focus("look-ahead")}>

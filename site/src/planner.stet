@@ -54,9 +54,12 @@ fn hint(kind: Kind) -> Text {
   }
 }
 
+// A reason always takes the room of the one with the most letters, so that no choice moves.
+const longest_reason = words.longest(Objection.all.map(objection => "{explain(objection)}"))
+
 // Why a maker's choices are disabled, if any are. It's written out, since a tooltip needs a mouse.
 view Reason(maker: Maker) {
-  <p class="reason" data-longest={explain(:worn_out)}>
+  <p class="reason" data-longest={longest_reason}>
     if play.game.shop.objection_to(play.plan, maker) is some(objection) {
       <span>{explain(objection)}</span>
     }

@@ -34,6 +34,10 @@ pub fn reach_text(reach: Reach) -> Text {
   }
 }
 
+pub fn longest(texts: [Text]) -> Text {
+  texts.max_by(text => text.char_count()) else panic("there are no texts to choose from")
+}
+
 // Such as "legs, eye and body".
 pub fn part_list(kinds: [Kind]) -> Text {
   labels = kinds.map(kind => kind.label.lower_ascii())

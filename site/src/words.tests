@@ -7,6 +7,8 @@ expect [measurement(:legs, 4), measurement(:eye, -12), measurement(:arm, 0)]
 
 expect part_list([:arm]) == "work arm" and part_list([:legs, :eye, :body]) == "legs, eye and body"
 
+expect longest(["−−−", "four", "two"]) == "four"
+
 test reach_text {
   :within       => "Within reach"
   :too_far(7)   => "7 mm too far"
