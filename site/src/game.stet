@@ -261,6 +261,15 @@ pub fn Game.excuse(self, level: Level, elder: Size) -> Refusal? {
   none
 }
 
+// An elder on the bench turns down a chore that's still open for one of three reasons, which the
+// garden's board names.
+pub proof fn has_three_excuses(game: Game, level: Level, elder: Size) {
+  require game.phase == :garden and game.worker(game.generation(), level) is none
+  require game.bench().has(elder)
+  claim game.excuse(level, elder) is none | some(:unavailable | :out_of_reach | :worn_out)
+  claim (game.excuse(level, elder) == :unavailable) == (game.resting == elder)
+}
+
 fn Game.help(edit self, level: Level, elder: Size) {
   spec child = (old self).youngest()
   spec is_open = old @phase == :garden and (old self).worker(child, level) is none

@@ -1,7 +1,7 @@
 // What came of the child's day in the garden, and which elders could take over what it left.
 import ./badges { NameTag }
 import ./bench { Bench }
-import ./game
+import ./game { Refusal }
 import ./garden { Level }
 import ./play
 import ./words
@@ -68,10 +68,17 @@ view Offer(level: Level, elder: Size) {
     >
       "Ask"
     </button>
-    some(:out_of_reach) => <small class="offer excuse">
-      {words.reach_text(play.game.reach(elder, level))}
-    </small>
-    some(:worn_out) => <small class="offer excuse">"Too worn"</small>
-    some(_) => <small class="offer excuse">"Resting"</small>
+    some(refusal) => <small class="offer excuse">{excuse(refusal, level, elder)}</small>
+  }
+}
+
+// Offers are only for elders on the bench, and for open chores. game.has_three_excuses proves that
+// such an elder is unavailable just when it's resting, and has no fourth excuse.
+fn excuse(refusal: Refusal, level: Level, elder: Size) -> Text {
+  match refusal {
+    :out_of_reach => words.reach_text(play.game.reach(elder, level))
+    :worn_out => "Too worn"
+    :unavailable => "Resting"
+    :wrong_time | :already_done | :bad_plan => panic("an offer is for a chore that's still open")
   }
 }
