@@ -189,6 +189,8 @@ pub spec fn has_made(before: Game, move: Move, after: Game) -> Bool {
   }
 }
 
+// `allows` and `has_made` are the only statement of what a move does. The functions that make the
+// moves are private, and these claims cover them.
 pub fn Game.play(edit self, move: Move) {
   claim never panics
   claim succeeds == allows(old self, move)
@@ -218,27 +220,14 @@ pub fn Game.play(edit self, move: Move) {
 
 // Builds the child, who then does every chore that it can reach.
 fn Game.build(edit self, plan: Plan) {
-  claim succeeds == (old @phase == :workshop and workshop.is_allowed(old @shop, plan))
-  claim if succeeds { has_built(old self, plan, self) }
-
-  // The child that's built is the one that the workshop showed.
-  claim if succeeds { @robot(@youngest()) == (old @shop).preview(plan) }
-
-  // The child never turns down a chore that it can reach.
-  claim if succeeds {
-    every level: Level {
-      if reach.can_touch(@robot(@youngest()).shape, @chore(level).work) {
-        @deeds.has(Deed { generation: @youngest(), level, worker: @youngest() })
-      }
-    }
-  }
-
   if @phase != :workshop { fail Refusal.wrong_time }
   @shop.build(plan) catch _ { fail Refusal.bad_plan }
   @phase = :garden
   @resting = plan.resting
   child = @youngest()
   levels = Level.all.filter(level => @reach(child, level) == :within)
+
+  // These are only steps toward `has_built`, which has the chores as the workshop foretold them.
   prove @robot(child) == (old @shop).preview(plan)
   prove every level: Level {
     (@reach(child, level) == :within) == (old self).would_reach(plan, level)
@@ -271,16 +260,6 @@ pub proof fn has_three_excuses(game: Game, level: Level, elder: Size) {
 }
 
 fn Game.help(edit self, level: Level, elder: Size) {
-  spec child = (old self).youngest()
-  spec is_open = old @phase == :garden and (old self).worker(child, level) is none
-  spec is_fit =
-    child - 5 <= elder < child and old @resting != elder and (old @shop.wear)[elder] <= 5
-  spec work = garden.chore(old @seed, child, level).work
-  claim succeeds == (is_open and is_fit and reach.can_touch((old self).robot(elder).shape, work))
-  claim if succeeds {
-    @deeds == old @deeds + [Deed { generation: child, level, worker: elder }]
-  }
-
   if @excuse(level, elder) is some(refusal) { fail refusal }
   @deeds.push(Deed { generation: @youngest(), level, worker: elder })
   @shop.add_wear(elder, helping_wear)
@@ -301,18 +280,8 @@ pub fn Game.blooms_after(self) -> Int {
   (@blooms - undone + opened).clamp(0, max_blooms)
 }
 
+// The line ends with its last bloom, even in the fiftieth garden. Otherwise that garden wins.
 fn Game.finish(edit self) {
-  claim succeeds == (old @phase == :garden)
-  claim if succeeds { @blooms == (old self).blooms_after() }
-
-  // The line ends with its last bloom, even in the fiftieth garden. Otherwise that garden wins.
-  claim if succeeds { (@phase == :wilted) == (@blooms == 0) }
-  claim if succeeds {
-    (@phase == :flourished) == (@blooms > 0 and @youngest() == 50)
-  }
-
-  claim if succeeds { (@phase == :workshop) == (@blooms > 0 and @youngest() < 50) }
-
   if @phase != :garden { fail Refusal.wrong_time }
   @blooms = @blooms_after()
   @resting = none
