@@ -8,6 +8,27 @@ const blooms_kept = "All done. The garden keeps its blooms."
 
 fn board_heading(tab: BrowserTab) -> List<Text> { tab.texts(css(".bench .board-label > *")) }
 
+test "the example in README.md plays as it's written" {
+  tab = open_tab("/?family=271828")
+  expect tab.is_visible("Planning Ratchet") and tab.is_checked("Legs by Mabel")
+  expect tab.texts(css(".part-legs .error")) == ["−4%", "0%"]
+  expect tab.texts(css(".part-legs dl div > *"))
+    == ["copied", "−2", "ruler", "+1", "eye", "−1", "wear", "−2"]
+
+  expect tab.texts(css(".part-eye .error")) == ["−4°", "0°"]
+  tab.click("Eye by the factory")
+  expect tab.is_visible("4 spares left")
+
+  expect tab.texts(css(".verdict")) == List.filled(3, "Within reach")
+  tab.click("Build Ratchet")
+  wait(1s)
+  expect tab.is_visible("Ratchet needed no help.")
+
+  tab.click("Next generation")
+  expect tab.is_visible("Planning Pip")
+  expect tab.is_enabled("Legs by Mabel") and tab.is_enabled("Legs by Ratchet")
+}
+
 test "the first child needs no help, and the next tip is about makers" {
   tab = open_tab("/?family=271828")
   tab.click("Build Ratchet")
